@@ -1,0 +1,14 @@
+# Notes
+
+## Open questions
+- **Which processor, and which registers?** SPEC.md names four sections, and no architecture or fields. The package takes x86-64, with its main registers in each section. Segment descriptors, x87 and debug registers, most MSRs and the interrupt controller aren't in a snapshot, so a hypervisor has to save those itself until a later version adds them.
+- **Should a snapshot be tied to one machine and one moment?** SPEC.md only asks that altered sections are caught. So a whole, unaltered snapshot loads under its secret, even if it's stale or another machine's.
+- **How does the secret reach another host?** A snapshot loads only under the secret that saved it, so hosts that exchange machines have to share one. Sharing and replacing it are left to the operator.
+
+## Rules that must always hold
+1. A vCPU comes back with exactly the register values that it was saved with, down to all 128 bits of each vector register.
+2. A section whose tag doesn't match is never loaded or upgraded.
+3. A load that's refused leaves no partial state behind, and no input crashes it.
+4. An upgrade never lowers a section's version.
+5. An upgrade keeps every value that was saved, and every field that it adds holds its declared default.
+6. The host secret never appears in a snapshot, in printed output or in an error.
