@@ -64,7 +64,33 @@ Refusal is Shown {
 }
 
 // A section whose tag has matched. Only this module can make one.
-pub check Verified { pub version: u16, pub body: [u8] }
+pub check Verified { pub section: Section, pub version: u16, pub body: [u8] }
+
+// Says why a genuine section fits none of its schema's versions, of which `newest` is the last.
+pub fn Verified.refusal(self, newest: u16) -> Refusal {
+  if @version > newest { :too_new(@section, @version) } else { :malformed(@section) }
+}
+
+// A snapshot whose tags have all matched.
+pub data Contents {
+  id: u32,
+  general: Verified,
+  control: Verified,
+  vector: Verified,
+  timer: Verified,
+}
+
+// Checks every tag, and returns the sections only if they all match.
+pub fn verify(snapshot: [u8], host: HostSecret) -> Contents fails Refusal {
+  id = read_header(snapshot)
+  var at: Size = header_size
+  general = read_section(snapshot, edit at, :general, host)
+  control = read_section(snapshot, edit at, :control, host)
+  vector = read_section(snapshot, edit at, :vector, host)
+  timer = read_section(snapshot, edit at, :timer, host)
+  if at != snapshot.size { fail :trailing_bytes }
+  Contents { id, general, control, vector, timer }
+}
 
 pub fn write_header(edit snapshot: [u8], id: u32) {
   require snapshot.size >= header_size
@@ -74,7 +100,7 @@ pub fn write_header(edit snapshot: [u8], id: u32) {
 }
 
 // Returns the vCPU's id, which can't be trusted until the first section has been verified.
-pub fn read_header(snapshot: [u8]) -> u32 fails Refusal {
+fn read_header(snapshot: [u8]) -> u32 fails Refusal {
   if snapshot.size < header_size or not snapshot.starts_with(magic) { fail :not_a_snapshot }
   snapshot.load_le32(4)
 }
@@ -104,7 +130,7 @@ pub fn write_section(
 
 // Verifies the section at `at`, and moves `at` past it. Only the body's size is used before the tag
 // has matched, so a damaged version is never mistaken for a newer host's.
-pub fn read_section(snapshot: [u8], edit at: Size, section: Section, host: HostSecret) -> Verified
+fn read_section(snapshot: [u8], edit at: Size, section: Section, host: HostSecret) -> Verified
     fails Refusal {
   require link_size <= at
 
@@ -117,5 +143,5 @@ pub fn read_section(snapshot: [u8], edit at: Size, section: Section, host: HostS
 
   version = snapshot.load_le16(at + 2)
   at = tag_at + tag_size
-  Verified { version, body: snapshot[body_at..tag_at] }
+  Verified { section, version, body: snapshot[body_at..tag_at] }
 }

@@ -1,13 +1,67 @@
 // Saves a virtual CPU's registers as a snapshot whose sections are versioned and tagged.
+//
+//     host = vcpusnap.HostSecret(key)
+//     snapshot = vcpusnap.save(vcpu, host)
+//     same = vcpusnap.load(snapshot, host)
 
 pub module
 
+// This covers the modules below too, so no snapshot can crash the host that reads it.
 must not panic
 
+import ./envelope { write_header, write_section }
 import ./host_secret
+import ./sections/control
+import ./sections/general
+import ./sections/timer
+import ./sections/vector
 
 // The secret that a host tags its snapshots with. Make one with `HostSecret(bytes)`.
 pub type HostSecret = host_secret.HostSecret
 
 // The failure of `HostSecret(bytes)`, when it isn't given exactly 16 bytes.
 pub type WrongSecretSize = host_secret.WrongSecretSize
+
+// One of a snapshot's four parts: `general`, `control`, `vector` or `timer`.
+pub type Section = envelope.Section
+
+// Why a snapshot was refused. It's safe to log.
+pub type Refusal = envelope.Refusal
+
+// The registers that each section holds.
+pub type General = general.General
+pub type Control = control.Control
+pub type Vector = vector.Vector
+pub type Timer = timer.Timer
+
+// The state of one x86-64 virtual CPU. `id` says which of its machine's CPUs it is.
+pub data Vcpu { id: u32, general: General, control: Control, vector: Vector, timer: Timer }
+
+const bodies_size = general.size + control.size + vector.size + timer.size
+
+// The size in bytes of every snapshot that this version writes.
+pub const snapshot_size = envelope.header_size + 4 * envelope.section_overhead + bodies_size
+
+// Returns a snapshot with each section at its current version.
+pub fn save(vcpu: Vcpu, host: HostSecret) -> [u8; snapshot_size] {
+  var out = [u8(0); snapshot_size]
+  var at: Size = envelope.header_size
+  write_header(edit out, vcpu.id)
+  write_section(edit out, edit at, :general, general.version, general.encode(vcpu.general), host)
+  write_section(edit out, edit at, :control, control.version, control.encode(vcpu.control), host)
+  write_section(edit out, edit at, :vector, vector.version, vector.encode(vcpu.vector), host)
+  write_section(edit out, edit at, :timer, timer.version, timer.encode(vcpu.timer), host)
+  out
+}
+
+// Returns the vCPU that a snapshot holds. It changes nothing, so a refusal leaves nothing behind.
+pub fn load(snapshot: [u8], host: HostSecret) -> Vcpu fails Refusal {
+  saved = envelope.verify(snapshot, host)
+  Vcpu {
+    id: saved.id,
+    general: general.decode(saved.general),
+    control: control.decode(saved.control),
+    vector: vector.decode(saved.vector),
+    timer: timer.decode(saved.timer),
+  }
+}

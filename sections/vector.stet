@@ -1,0 +1,53 @@
+// The schema of the vector section. Fields are stored in the order that they're declared.
+
+import u128 { U128 }
+import ../envelope { Refusal, Verified }
+
+pub const version = 1
+pub const size = 256
+
+const bank_size = 256
+
+// Sixteen registers of 128 bits.
+pub type Bank = [U128; 16]
+
+pub data Vector { xmm: Bank }
+
+pub fn encode(state: Vector) -> [u8; size] {
+  var body = [u8(0); size]
+  store_bank(edit body, 0, state.xmm)
+  body
+}
+
+pub fn decode(saved: Verified) -> Vector fails Refusal {
+  match saved.version {
+    1 if saved.body.size == size => read_v1(saved.body)
+    else => fail saved.refusal(version)
+  }
+}
+
+fn read_v1(body: [u8]) -> Vector {
+  require body.size >= size
+
+  Vector { xmm: load_bank(body, 0) }
+}
+
+fn store_bank(edit body: [u8], at: Size, bank: Bank) {
+  require at + bank_size <= body.size
+
+  for i in 0..16 {
+    body.store_le64(at + 16 * i, bank[i].low)
+    body.store_le64(at + 16 * i + 8, bank[i].high)
+  }
+}
+
+fn load_bank(body: [u8], at: Size) -> Bank {
+  require at + bank_size <= body.size
+
+  var bank = [u128.zero; 16]
+  for i in 0..16 {
+    bank[i] = U128 { low: body.load_le64(at + 16 * i), high: body.load_le64(at + 16 * i + 8) }
+  }
+
+  bank
+}
