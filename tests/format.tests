@@ -1,0 +1,22 @@
+// The bytes that `save` writes, which every later version has to go on reading.
+import vcpusnap { HostSecret, Vcpu, load, save }
+import ./plain { key, parts, sample, tagged }
+
+// `sample()` in the format of each version. These were made outside Stet, with another SipHash.
+// They stand for snapshots that operators have kept, so never change one.
+const saved_by_v1: [u8] = embed "golden/v1.snap"
+
+test "save agrees with the plain writer" (vcpu: Vcpu, any_key: [u8; 16]) {
+  expect save(vcpu, HostSecret(any_key))[..] == tagged(vcpu.id, parts(vcpu), any_key)
+}
+
+test "the current format hasn't changed" {
+  expect save(sample(), HostSecret(key))[..] == saved_by_v1
+  expect load(saved_by_v1, HostSecret(key)) == sample()
+}
+
+test "a snapshot holds no half of the secret" (vcpu: Vcpu) {
+  secret_key = "Zq8#vL1!xW4$nB7&"
+  snapshot = save(vcpu, HostSecret(secret_key))
+  expect not snapshot.contains(secret_key[..8]) and not snapshot.contains(secret_key[8..])
+}

@@ -1,0 +1,110 @@
+// What happens to snapshots that were damaged by accident or altered on purpose.
+import vcpusnap { HostSecret, Refusal, Section, Vcpu, load, save }
+import ./plain { key, parts, sample, tagged }
+
+fn refusal(snapshot: [u8], secret_key: [u8; 16] = key) -> Refusal? {
+  host = HostSecret(secret_key)
+  _ = load(snapshot, host) catch e { return e }
+  none
+}
+
+fn saved(vcpu: Vcpu) -> List<u8> { copy save(vcpu, HostSecret(key))[..] }
+
+// Returns where a section begins and ends in a snapshot of the current version.
+fn extent(section: Section) -> (Int, Int) {
+  sizes = parts(sample()).map(part => part.body.size + 16)
+  start = 8 + sizes[..Int(section)].sum()
+  (start, start + sizes[Int(section)])
+}
+
+test "flipping any one bit of a section is blamed on that section" {
+  section = each(Section.all)
+  (start, end) = extent(section)
+  var snapshot = saved(sample())
+  for at in start..end {
+    for bit in 0..8 {
+      snapshot[at] ^= u8(1) << bit
+      runs_over = start + 16 + snapshot.load_le32(start + 4) > snapshot.size
+      expected: Refusal = if runs_over { :truncated(section) } else { :bad_tag(section) }
+      expect refusal(snapshot) == expected
+      snapshot[at] ^= u8(1) << bit
+    }
+  }
+
+  expect refusal(snapshot) is none
+}
+
+test "flipping any one bit of the header is caught" {
+  var snapshot = saved(sample())
+  at = each(0..8)
+  snapshot[at] ^= u8(1) << each(0..8)
+  expected: Refusal = if at < 4 { :not_a_snapshot } else { :bad_tag(:general) }
+  expect refusal(snapshot) == expected
+}
+
+test "another secret can't load a snapshot" (vcpu: Vcpu, other_key: [u8; 16]) {
+  if other_key != key { expect refusal(saved(vcpu), other_key) == :bad_tag(:general) }
+}
+
+test "genuine sections of two snapshots can't be mixed" {
+  var later = sample()
+  later.general.rip += 1
+  later.control.cr3 += 4096
+  later.vector.xmm[0].high += 1
+  later.timer.tsc += 1
+
+  // Each bit of `choice` says whether a section comes from the later snapshot.
+  choice = each(1..15)
+  var mixed = saved(sample())
+  for i, section in Section.all {
+    (start, end) = extent(section)
+    if (choice >> i) & 1 == 1 { mixed[start..end].copy_from(saved(later)[start..end]) }
+  }
+
+  expect refusal(mixed) is some(:bad_tag(_))
+}
+
+test "a snapshot that's cut short anywhere is refused" {
+  snapshot = saved(sample())
+  for size in 0..8 { expect refusal(snapshot[..size]) == :not_a_snapshot }
+  for section in Section.all {
+    (start, end) = extent(section)
+    for size in start..end { expect refusal(snapshot[..size]) == :truncated(section) }
+  }
+}
+
+test "nothing may follow the last section" {
+  expect refusal(saved(sample()) + [0]) == :trailing_bytes
+}
+
+test "a newer host's section is refused by its version" {
+  section = each(Section.all)
+  var sections = parts(sample())
+  edit part = sections[Int(section)]
+  version = each(part.version + 1, u16.max_value())
+  part.version = version
+  part.body.grow_by(each(0, 8), 0)
+  expect refusal(tagged(3, sections)) == :too_new(section, version)
+}
+
+test "a genuine section that doesn't fit its schema is refused" {
+  section = each(Section.all)
+  var sections = parts(sample())
+  edit part = sections[Int(section)]
+  match each("no version", "empty", "short", "long") {
+    "no version" => part.version = 0
+    "empty" => part.body.clear()
+    "short" => part.body.truncate(part.body.size - 1)
+    else => part.body.push(0)
+  }
+
+  expect refusal(tagged(3, sections)) == :malformed(section)
+}
+
+test "a load that fails at the last tag leaves the caller's vCPU as it was" (running: Vcpu) {
+  host = HostSecret(key)
+  var snapshot = saved(sample()), vcpu = running
+  snapshot[snapshot.size - 1] ^= 1
+  { vcpu = load(snapshot, host) } catch e { expect e == :bad_tag(:timer) }
+  expect vcpu == running
+}
