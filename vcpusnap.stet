@@ -54,7 +54,8 @@ pub fn save(vcpu: Vcpu, host: HostSecret) -> [u8; snapshot_size] {
   out
 }
 
-// Returns the vCPU that a snapshot holds. It changes nothing, so a refusal leaves nothing behind.
+// Returns the vCPU that a snapshot holds. An older section is upgraded one version at a time, and
+// the fields that it lacked get their defaults. A refusal leaves nothing behind.
 pub fn load(snapshot: [u8], host: HostSecret) -> Vcpu fails Refusal {
   saved = envelope.verify(snapshot, host)
   Vcpu {

@@ -2,10 +2,30 @@
 
 import ../envelope { Refusal, Verified }
 
-pub const version = 1
-pub const size = 48
+pub const version = 2
+pub const size = 56
+const v1_size = 48
 
-pub data Control { cr0: u64, cr2: u64, cr3: u64, cr4: u64, cr8: u64, efer: u64 }
+// The memory types that a processor starts with. All zeros would turn the guest's caches off.
+const default_pat: u64 = 0x0007_0406_0007_0406
+
+pub data Control {
+  cr0: u64,
+  cr2: u64,
+  cr3: u64,
+  cr4: u64,
+  cr8: u64,
+  efer: u64,
+
+  // Added in version 2.
+  pat: u64 = default_pat,
+}
+
+data V1 { cr0: u64, cr2: u64, cr3: u64, cr4: u64, cr8: u64, efer: u64 }
+
+fn V1.upgraded(self) -> Control {
+  Control { cr0: @cr0, cr2: @cr2, cr3: @cr3, cr4: @cr4, cr8: @cr8, efer: @efer }
+}
 
 pub fn encode(state: Control) -> [u8; size] {
   var body = [u8(0); size]
@@ -15,20 +35,22 @@ pub fn encode(state: Control) -> [u8; size] {
   body.store_le64(24, state.cr4)
   body.store_le64(32, state.cr8)
   body.store_le64(40, state.efer)
+  body.store_le64(48, state.pat)
   body
 }
 
 pub fn decode(saved: Verified) -> Control fails Refusal {
   match saved.version {
-    1 if saved.body.size == size => read_v1(saved.body)
+    1 if saved.body.size == v1_size => read_v1(saved.body).upgraded()
+    2 if saved.body.size == size => read_v2(saved.body)
     else => fail saved.refusal(version)
   }
 }
 
-fn read_v1(body: [u8]) -> Control {
-  require body.size >= size
+fn read_v1(body: [u8]) -> V1 {
+  require body.size >= v1_size
 
-  Control {
+  V1 {
     cr0: body.load_le64(0),
     cr2: body.load_le64(8),
     cr3: body.load_le64(16),
@@ -36,4 +58,10 @@ fn read_v1(body: [u8]) -> Control {
     cr8: body.load_le64(32),
     efer: body.load_le64(40),
   }
+}
+
+fn read_v2(body: [u8]) -> Control {
+  require body.size >= size
+
+  Control { ..read_v1(body).upgraded(), pat: body.load_le64(48) }
 }

@@ -2,14 +2,26 @@
 
 import ../envelope { Refusal, Verified }
 
-pub const version = 1
-pub const size = 144
+pub const version = 2
+pub const size = 168
+const v1_size = 144
 
 pub data General {
   // In the order that instructions number them: RAX, RCX, RDX, RBX, RSP, RBP, RSI, RDI, R8 to R15.
   registers: [u64; 16],
   rip: u64,
   rflags: u64,
+
+  // Added in version 2.
+  fs_base: u64 = 0,
+  gs_base: u64 = 0,
+  kernel_gs_base: u64 = 0,
+}
+
+data V1 { registers: [u64; 16], rip: u64, rflags: u64 }
+
+fn V1.upgraded(self) -> General {
+  General { registers: @registers, rip: @rip, rflags: @rflags }
 }
 
 pub fn encode(state: General) -> [u8; size] {
@@ -17,20 +29,35 @@ pub fn encode(state: General) -> [u8; size] {
   for i in 0..16 { body.store_le64(8 * i, state.registers[i]) }
   body.store_le64(128, state.rip)
   body.store_le64(136, state.rflags)
+  body.store_le64(144, state.fs_base)
+  body.store_le64(152, state.gs_base)
+  body.store_le64(160, state.kernel_gs_base)
   body
 }
 
 pub fn decode(saved: Verified) -> General fails Refusal {
   match saved.version {
-    1 if saved.body.size == size => read_v1(saved.body)
+    1 if saved.body.size == v1_size => read_v1(saved.body).upgraded()
+    2 if saved.body.size == size => read_v2(saved.body)
     else => fail saved.refusal(version)
   }
 }
 
-fn read_v1(body: [u8]) -> General {
-  require body.size >= size
+fn read_v1(body: [u8]) -> V1 {
+  require body.size >= v1_size
 
   var registers = [u64(0); 16]
   for i in 0..16 { registers[i] = body.load_le64(8 * i) }
-  General { registers, rip: body.load_le64(128), rflags: body.load_le64(136) }
+  V1 { registers, rip: body.load_le64(128), rflags: body.load_le64(136) }
+}
+
+fn read_v2(body: [u8]) -> General {
+  require body.size >= size
+
+  General {
+    ..read_v1(body).upgraded(),
+    fs_base: body.load_le64(144),
+    gs_base: body.load_le64(152),
+    kernel_gs_base: body.load_le64(160),
+  }
 }

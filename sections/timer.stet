@@ -2,30 +2,52 @@
 
 import ../envelope { Refusal, Verified }
 
-pub const version = 1
-pub const size = 12
+pub const version = 2
+pub const size = 24
+const v1_size = 12
 
 pub data Timer {
   tsc: u64,      // The time-stamp counter, as the guest sees it.
   tsc_khz: u32,  // How fast that counts.
+
+  // Added in version 2.
+  tsc_deadline: u64 = 0,  // When the local timer fires, or 0 if it isn't armed.
+  tsc_aux: u32 = 0,
 }
+
+data V1 { tsc: u64, tsc_khz: u32 }
+
+fn V1.upgraded(self) -> Timer { Timer { tsc: @tsc, tsc_khz: @tsc_khz } }
 
 pub fn encode(state: Timer) -> [u8; size] {
   var body = [u8(0); size]
   body.store_le64(0, state.tsc)
   body.store_le32(8, state.tsc_khz)
+  body.store_le64(12, state.tsc_deadline)
+  body.store_le32(20, state.tsc_aux)
   body
 }
 
 pub fn decode(saved: Verified) -> Timer fails Refusal {
   match saved.version {
-    1 if saved.body.size == size => read_v1(saved.body)
+    1 if saved.body.size == v1_size => read_v1(saved.body).upgraded()
+    2 if saved.body.size == size => read_v2(saved.body)
     else => fail saved.refusal(version)
   }
 }
 
-fn read_v1(body: [u8]) -> Timer {
+fn read_v1(body: [u8]) -> V1 {
+  require body.size >= v1_size
+
+  V1 { tsc: body.load_le64(0), tsc_khz: body.load_le32(8) }
+}
+
+fn read_v2(body: [u8]) -> Timer {
   require body.size >= size
 
-  Timer { tsc: body.load_le64(0), tsc_khz: body.load_le32(8) }
+  Timer {
+    ..read_v1(body).upgraded(),
+    tsc_deadline: body.load_le64(12),
+    tsc_aux: body.load_le32(20),
+  }
 }

@@ -3,33 +3,54 @@
 import u128 { U128 }
 import ../envelope { Refusal, Verified }
 
-pub const version = 1
-pub const size = 256
+pub const version = 2
+pub const size = 260
+const v1_size = 256
 
 const bank_size = 256
 
 // Sixteen registers of 128 bits.
 pub type Bank = [U128; 16]
 
-pub data Vector { xmm: Bank }
+// Every floating-point exception is masked. With 0, the guest's next inexact result would trap.
+const default_mxcsr: u32 = 0x1f80
+
+pub data Vector {
+  xmm: Bank,
+
+  // Added in version 2.
+  mxcsr: u32 = default_mxcsr,
+}
+
+data V1 { xmm: Bank }
+
+fn V1.upgraded(self) -> Vector { Vector { xmm: @xmm } }
 
 pub fn encode(state: Vector) -> [u8; size] {
   var body = [u8(0); size]
   store_bank(edit body, 0, state.xmm)
+  body.store_le32(256, state.mxcsr)
   body
 }
 
 pub fn decode(saved: Verified) -> Vector fails Refusal {
   match saved.version {
-    1 if saved.body.size == size => read_v1(saved.body)
+    1 if saved.body.size == v1_size => read_v1(saved.body).upgraded()
+    2 if saved.body.size == size => read_v2(saved.body)
     else => fail saved.refusal(version)
   }
 }
 
-fn read_v1(body: [u8]) -> Vector {
+fn read_v1(body: [u8]) -> V1 {
+  require body.size >= v1_size
+
+  V1 { xmm: load_bank(body, 0) }
+}
+
+fn read_v2(body: [u8]) -> Vector {
   require body.size >= size
 
-  Vector { xmm: load_bank(body, 0) }
+  Vector { ..read_v1(body).upgraded(), mxcsr: body.load_le32(256) }
 }
 
 fn store_bank(edit body: [u8], at: Size, bank: Bank) {

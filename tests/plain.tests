@@ -8,17 +8,62 @@ pub const key: [u8; 16] = [0, 1, 2, 3, 4, 5, 6, 7, 8, 9, 10, 11, 12, 13, 14, 15]
 
 pub data Part { code: u16, version: u16, body: List<u8> }
 
-// Returns the sections of a vCPU, before they're framed and tagged.
-pub fn parts(vcpu: Vcpu) -> List<Part> {
-  Vcpu { general, control, vector, timer, .. } = vcpu
-  bodies = [
-    words(general.registers) + words([general.rip, general.rflags]),
-    words([control.cr0, control.cr2, control.cr3, control.cr4, control.cr8, control.efer]),
-    wide_words(vector.xmm),
-    words([timer.tsc]) + half_word(timer.tsc_khz),
-  ]
+// A version for each section, in the order that they're stored.
+pub type Versions = [u16; 4]
 
-  List.filled_by(4, i => Part { code: u16(i + 1), version: 1, body: bodies[i] })
+pub const newest: Versions = [2, 2, 2, 2]
+
+// Returns the sections of a vCPU, before they're framed and tagged.
+pub fn parts(vcpu: Vcpu, versions: Versions = newest) -> List<Part> {
+  List.filled_by(4, i => {
+    body = additions(vcpu)[i][..Int(versions[i])].flatten()
+    Part { code: u16(i + 1), version: versions[i], body }
+  })
+}
+
+// For each section, returns the bytes that each of its versions added.
+fn additions(vcpu: Vcpu) -> List<List<List<u8>>> {
+  Vcpu { general, control, vector, timer, .. } = vcpu
+  [
+    [
+      words(general.registers) + words([general.rip, general.rflags]),
+      words([general.fs_base, general.gs_base, general.kernel_gs_base]),
+    ],
+    [
+      words([control.cr0, control.cr2, control.cr3, control.cr4, control.cr8, control.efer]),
+      words([control.pat]),
+    ],
+    [wide_words(vector.xmm), half_word(vector.mxcsr)],
+    [
+      words([timer.tsc]) + half_word(timer.tsc_khz),
+      words([timer.tsc_deadline]) + half_word(timer.tsc_aux),
+    ],
+  ]
+}
+
+// Returns what should be loaded if `vcpu` was saved at those versions.
+pub fn with_defaults(vcpu: Vcpu, versions: Versions) -> Vcpu {
+  var out = vcpu
+  if versions[0] < 2 { (out.general.fs_base, out.general.gs_base) = (0, 0) }
+  if versions[0] < 2 { out.general.kernel_gs_base = 0 }
+  if versions[1] < 2 { out.control.pat = 0x0007_0406_0007_0406 }
+  if versions[2] < 2 { out.vector.mxcsr = 0x1f80 }
+  if versions[3] < 2 { (out.timer.tsc_deadline, out.timer.tsc_aux) = (0, 0) }
+  out
+}
+
+// Returns every combination of the sections' versions.
+pub fn all_versions() -> List<Versions> {
+  var all = List<Versions>()
+  for general in 1..=newest[0] {
+    for control in 1..=newest[1] {
+      for vector in 1..=newest[2] {
+        for timer in 1..=newest[3] { all.push([general, control, vector, timer]) }
+      }
+    }
+  }
+
+  all
 }
 
 // Frames the sections and gives them genuine tags, whether or not they make sense.
@@ -46,7 +91,14 @@ pub fn sample() -> Vcpu {
 
   Vcpu {
     id: 3,
-    general: General { registers, rip: 0xffff_ffff_8100_0000, rflags: 0x246 },
+    general: General {
+      registers,
+      rip: 0xffff_ffff_8100_0000,
+      rflags: 0x246,
+      fs_base: 0x7f00_1234_5740,
+      gs_base: 0xffff_8881_0000_0000,
+      kernel_gs_base: 0x7f00_5555_0000,
+    },
     control: Control {
       cr0: 0x8005_0033,
       cr2: 0x7f00_dead_b000,
@@ -54,9 +106,15 @@ pub fn sample() -> Vcpu {
       cr4: 0x37_06f0,
       cr8: 2,
       efer: 0xd01,
+      pat: 0x0407_0506_0007_0106,
     },
-    vector: Vector { xmm },
-    timer: Timer { tsc: 9_000_000_000_123, tsc_khz: 2_400_000 },
+    vector: Vector { xmm, mxcsr: 0x9fc0 },
+    timer: Timer {
+      tsc: 9_000_000_000_123,
+      tsc_khz: 2_400_000,
+      tsc_deadline: 9_000_002_400_000,
+      tsc_aux: 0x1003,
+    },
   }
 }
 

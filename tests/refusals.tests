@@ -1,6 +1,6 @@
 // What happens to snapshots that were damaged by accident or altered on purpose.
 import vcpusnap { HostSecret, Refusal, Section, Vcpu, load, save }
-import ./plain { key, parts, sample, tagged }
+import ./plain { all_versions, key, parts, sample, tagged }
 
 fn refusal(snapshot: [u8], secret_key: [u8; 16] = key) -> Refusal? {
   host = HostSecret(secret_key)
@@ -89,10 +89,11 @@ test "a newer host's section is refused by its version" {
 
 test "a genuine section that doesn't fit its schema is refused" {
   section = each(Section.all)
-  var sections = parts(sample())
+  var sections = parts(sample(), each(all_versions()))
   edit part = sections[Int(section)]
-  match each("no version", "empty", "short", "long") {
+  match each("no version", "other version", "empty", "short", "long") {
     "no version" => part.version = 0
+    "other version" => part.version = if part.version == 1 { 2 } else { part.version - 1 }
     "empty" => part.body.clear()
     "short" => part.body.truncate(part.body.size - 1)
     else => part.body.push(0)
