@@ -9,8 +9,8 @@ test "each bit of each vector register comes back" (blank: Vcpu) {
   host = HostSecret("0123456789abcdef")
   for bit in 0..128 {
     var vcpu = blank
-    vcpu.vector.xmm[bit % 16] = U128 { low: 1 }.shl(bit)
-    vcpu.vector.xmm[(bit + 1) % 16] = u128.max_value
+    vcpu.vector.xmm = [U128 { low: 1 }.shl(bit); 16]
+    vcpu.vector.ymm_high = [U128 { low: 1 }.shl(bit).bit_not(); 16]
     expect load(save(vcpu, host), host) == vcpu
   }
 }

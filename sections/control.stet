@@ -2,12 +2,16 @@
 
 import ../envelope { Refusal, Verified }
 
-pub const version = 2
-pub const size = 56
+pub const version = 3
+pub const size = 68
 const v1_size = 48
+const v2_size = 56
 
 // The memory types that a processor starts with. All zeros would turn the guest's caches off.
 const default_pat: u64 = 0x0007_0406_0007_0406
+
+// Only x87 state is enabled. A processor refuses an XCR0 of 0.
+const default_xcr0: u64 = 1
 
 pub data Control {
   cr0: u64,
@@ -19,12 +23,21 @@ pub data Control {
 
   // Added in version 2.
   pat: u64 = default_pat,
+
+  // Added in version 3.
+  xcr0: u64 = default_xcr0,
+  pkru: u32 = 0,
 }
 
 data V1 { cr0: u64, cr2: u64, cr3: u64, cr4: u64, cr8: u64, efer: u64 }
+data V2 { cr0: u64, cr2: u64, cr3: u64, cr4: u64, cr8: u64, efer: u64, pat: u64 = default_pat }
 
-fn V1.upgraded(self) -> Control {
-  Control { cr0: @cr0, cr2: @cr2, cr3: @cr3, cr4: @cr4, cr8: @cr8, efer: @efer }
+fn V1.upgraded(self) -> V2 {
+  V2 { cr0: @cr0, cr2: @cr2, cr3: @cr3, cr4: @cr4, cr8: @cr8, efer: @efer }
+}
+
+fn V2.upgraded(self) -> Control {
+  Control { cr0: @cr0, cr2: @cr2, cr3: @cr3, cr4: @cr4, cr8: @cr8, efer: @efer, pat: @pat }
 }
 
 pub fn encode(state: Control) -> [u8; size] {
@@ -36,13 +49,16 @@ pub fn encode(state: Control) -> [u8; size] {
   body.store_le64(32, state.cr8)
   body.store_le64(40, state.efer)
   body.store_le64(48, state.pat)
+  body.store_le64(56, state.xcr0)
+  body.store_le32(64, state.pkru)
   body
 }
 
 pub fn decode(saved: Verified) -> Control fails Refusal {
   match saved.version {
-    1 if saved.body.size == v1_size => read_v1(saved.body).upgraded()
-    2 if saved.body.size == size => read_v2(saved.body)
+    1 if saved.body.size == v1_size => read_v1(saved.body).upgraded().upgraded()
+    2 if saved.body.size == v2_size => read_v2(saved.body).upgraded()
+    3 if saved.body.size == size => read_v3(saved.body)
     else => fail saved.refusal(version)
   }
 }
@@ -60,8 +76,14 @@ fn read_v1(body: [u8]) -> V1 {
   }
 }
 
-fn read_v2(body: [u8]) -> Control {
+fn read_v2(body: [u8]) -> V2 {
+  require body.size >= v2_size
+
+  V2 { ..read_v1(body).upgraded(), pat: body.load_le64(48) }
+}
+
+fn read_v3(body: [u8]) -> Control {
   require body.size >= size
 
-  Control { ..read_v1(body).upgraded(), pat: body.load_le64(48) }
+  Control { ..read_v2(body).upgraded(), xcr0: body.load_le64(56), pkru: body.load_le32(64) }
 }

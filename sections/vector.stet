@@ -3,9 +3,10 @@
 import u128 { U128 }
 import ../envelope { Refusal, Verified }
 
-pub const version = 2
-pub const size = 260
+pub const version = 3
+pub const size = 516
 const v1_size = 256
+const v2_size = 260
 
 const bank_size = 256
 
@@ -20,23 +21,30 @@ pub data Vector {
 
   // Added in version 2.
   mxcsr: u32 = default_mxcsr,
+
+  // Added in version 3.
+  ymm_high: Bank = [u128.zero; 16],  // The upper halves of the AVX registers.
 }
 
 data V1 { xmm: Bank }
+data V2 { xmm: Bank, mxcsr: u32 = default_mxcsr }
 
-fn V1.upgraded(self) -> Vector { Vector { xmm: @xmm } }
+fn V1.upgraded(self) -> V2 { V2 { xmm: @xmm } }
+fn V2.upgraded(self) -> Vector { Vector { xmm: @xmm, mxcsr: @mxcsr } }
 
 pub fn encode(state: Vector) -> [u8; size] {
   var body = [u8(0); size]
   store_bank(edit body, 0, state.xmm)
   body.store_le32(256, state.mxcsr)
+  store_bank(edit body, 260, state.ymm_high)
   body
 }
 
 pub fn decode(saved: Verified) -> Vector fails Refusal {
   match saved.version {
-    1 if saved.body.size == v1_size => read_v1(saved.body).upgraded()
-    2 if saved.body.size == size => read_v2(saved.body)
+    1 if saved.body.size == v1_size => read_v1(saved.body).upgraded().upgraded()
+    2 if saved.body.size == v2_size => read_v2(saved.body).upgraded()
+    3 if saved.body.size == size => read_v3(saved.body)
     else => fail saved.refusal(version)
   }
 }
@@ -47,10 +55,16 @@ fn read_v1(body: [u8]) -> V1 {
   V1 { xmm: load_bank(body, 0) }
 }
 
-fn read_v2(body: [u8]) -> Vector {
+fn read_v2(body: [u8]) -> V2 {
+  require body.size >= v2_size
+
+  V2 { ..read_v1(body).upgraded(), mxcsr: body.load_le32(256) }
+}
+
+fn read_v3(body: [u8]) -> Vector {
   require body.size >= size
 
-  Vector { ..read_v1(body).upgraded(), mxcsr: body.load_le32(256) }
+  Vector { ..read_v2(body).upgraded(), ymm_high: load_bank(body, 260) }
 }
 
 fn store_bank(edit body: [u8], at: Size, bank: Bank) {

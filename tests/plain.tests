@@ -11,7 +11,7 @@ pub data Part { code: u16, version: u16, body: List<u8> }
 // A version for each section, in the order that they're stored.
 pub type Versions = [u16; 4]
 
-pub const newest: Versions = [2, 2, 2, 2]
+pub const newest: Versions = [2, 3, 3, 2]
 
 // Returns the sections of a vCPU, before they're framed and tagged.
 pub fn parts(vcpu: Vcpu, versions: Versions = newest) -> List<Part> {
@@ -32,8 +32,9 @@ fn additions(vcpu: Vcpu) -> List<List<List<u8>>> {
     [
       words([control.cr0, control.cr2, control.cr3, control.cr4, control.cr8, control.efer]),
       words([control.pat]),
+      words([control.xcr0]) + half_word(control.pkru),
     ],
-    [wide_words(vector.xmm), half_word(vector.mxcsr)],
+    [wide_words(vector.xmm), half_word(vector.mxcsr), wide_words(vector.ymm_high)],
     [
       words([timer.tsc]) + half_word(timer.tsc_khz),
       words([timer.tsc_deadline]) + half_word(timer.tsc_aux),
@@ -47,7 +48,9 @@ pub fn with_defaults(vcpu: Vcpu, versions: Versions) -> Vcpu {
   if versions[0] < 2 { (out.general.fs_base, out.general.gs_base) = (0, 0) }
   if versions[0] < 2 { out.general.kernel_gs_base = 0 }
   if versions[1] < 2 { out.control.pat = 0x0007_0406_0007_0406 }
+  if versions[1] < 3 { (out.control.xcr0, out.control.pkru) = (1, 0) }
   if versions[2] < 2 { out.vector.mxcsr = 0x1f80 }
+  if versions[2] < 3 { out.vector.ymm_high = [u128.zero; 16] }
   if versions[3] < 2 { (out.timer.tsc_deadline, out.timer.tsc_aux) = (0, 0) }
   out
 }
@@ -83,10 +86,11 @@ pub fn tagged(id: u32, sections: [Part], secret_key: [u8; 16] = key) -> List<u8>
 
 // A vCPU whose fields all differ, so that swapping two of them shows.
 pub fn sample() -> Vcpu {
-  var registers = [u64(0); 16], xmm = [u128.zero; 16]
+  var registers = [u64(0); 16], xmm = [u128.zero; 16], ymm_high = [u128.zero; 16]
   for i in 0..16 {
     registers[i] = 0x1111_0000_0000_0000 + u64(i)
     xmm[i] = U128 { high: 0xf222_0000_0000_0000 + u64(i), low: 0x8333_0000_0000_0000 + u64(i) }
+    ymm_high[i] = U128 { high: 0xc444_0000_0000_0000 + u64(i), low: 0x9555_0000_0000_0000 + u64(i) }
   }
 
   Vcpu {
@@ -107,8 +111,10 @@ pub fn sample() -> Vcpu {
       cr8: 2,
       efer: 0xd01,
       pat: 0x0407_0506_0007_0106,
+      xcr0: 0x207,
+      pkru: 0x5555_5554,
     },
-    vector: Vector { xmm, mxcsr: 0x9fc0 },
+    vector: Vector { xmm, mxcsr: 0x9fc0, ymm_high },
     timer: Timer {
       tsc: 9_000_000_000_123,
       tsc_khz: 2_400_000,
