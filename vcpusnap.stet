@@ -37,6 +37,17 @@ pub type Timer = timer.Timer
 // The state of one x86-64 virtual CPU. `id` says which of its machine's CPUs it is.
 pub data Vcpu { id: u32, general: General, control: Control, vector: Vector, timer: Timer }
 
+// The schema version of each section. They advance separately.
+pub data Versions { general: u16, control: u16, vector: u16, timer: u16 }
+
+// The versions that `save` writes, which are the newest that `load` reads.
+pub const current_versions: Versions = Versions {
+  general: general.version,
+  control: control.version,
+  vector: vector.version,
+  timer: timer.version,
+}
+
 const bodies_size = general.size + control.size + vector.size + timer.size
 
 // The size in bytes of every snapshot that this version writes.
@@ -64,5 +75,21 @@ pub fn load(snapshot: [u8], host: HostSecret) -> Vcpu fails Refusal {
     control: control.decode(saved.control),
     vector: vector.decode(saved.vector),
     timer: timer.decode(saved.timer),
+  }
+}
+
+// Rewrites a snapshot at the current versions, for keeping. It refuses whatever `load` does.
+pub fn upgrade(snapshot: [u8], host: HostSecret) -> [u8; snapshot_size] fails Refusal {
+  save(load(snapshot, host), host)
+}
+
+// Checks a snapshot's tags, and returns its sections' versions, even if they're too new to load.
+pub fn versions(snapshot: [u8], host: HostSecret) -> Versions fails Refusal {
+  saved = envelope.verify(snapshot, host)
+  Versions {
+    general: saved.general.version,
+    control: saved.control.version,
+    vector: saved.vector.version,
+    timer: saved.timer.version,
   }
 }
