@@ -1,0 +1,29 @@
+// Times each call beside one SipHash of a whole snapshot, which is about the least that it can
+// cost.
+import siphash
+import vcpusnap { HostSecret }
+import extra/timing
+
+const old_snapshot: [u8] = embed "../tests/golden/v1.snap"
+const key: [u8; 16] = [0, 1, 2, 3, 4, 5, 6, 7, 8, 9, 10, 11, 12, 13, 14, 15]
+
+// The vCPUs of one very large machine.
+const vcpu_count = 4096
+
+fn main() {
+  host = HostSecret(key)
+  first = vcpusnap.load(old_snapshot, host)
+  machine = List.filled_by(vcpu_count, i => vcpusnap.Vcpu { ..first, id: u32(i) })
+  vcpus = timing.inputs(machine)
+  snapshots = timing.inputs(machine.map(vcpu => vcpusnap.save(vcpu, host)))
+  old_snapshots = timing.inputs(List.filled(vcpu_count, copy old_snapshot))
+
+  report = timing.run((edit bench) => {
+    bench.time("siphash", snapshots, snapshot => siphash.siphash(key, snapshot))
+    bench.time("save", vcpus, vcpu => vcpusnap.save(vcpu, host))
+    bench.time("load", snapshots, snapshot => vcpusnap.load(snapshot, host))
+    bench.time("upgrade from 1", old_snapshots, snapshot => vcpusnap.upgrade(snapshot, host))
+  })
+
+  Console.print(report.comparison_text("siphash"))
+}
