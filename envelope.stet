@@ -82,6 +82,15 @@ pub data Contents {
 
 // Checks every tag, and returns the sections only if they all match.
 pub fn verify(snapshot: [u8], host: HostSecret) -> Contents fails Refusal {
+  claim succeeds == is_genuine(snapshot, host)
+  claim if succeeds {
+    result.id == snapshot.load_le32(4)
+      and is_found_at(snapshot, start(snapshot, :general), result.general)
+      and is_found_at(snapshot, start(snapshot, :control), result.control)
+      and is_found_at(snapshot, start(snapshot, :vector), result.vector)
+      and is_found_at(snapshot, start(snapshot, :timer), result.timer)
+  }
+
   id = read_header(snapshot)
   var at: Size = header_size
   general = read_section(snapshot, edit at, :general, host)
@@ -117,15 +126,18 @@ pub fn write_section(
   require link_size <= at, at + section_overhead + body.size <= snapshot.size
   require body.size <= u32.max_value()
   claim at == old at + section_overhead + body.size
+  claim snapshot[..old at] == (old snapshot)[..old at]
+  claim is_tagged(snapshot, old at, section, host)
+  claim version_at(snapshot, old at) == version and body_at(snapshot, old at) == body
 
-  body_at = at + section_header_size
-  tag_at = body_at + body.size
+  body_start = at + section_header_size
+  tag_start = body_start + body.size
   snapshot.store_le16(at, section.code)
   snapshot.store_le16(at + 2, version)
   snapshot.store_le32(at + 4, u32(body.size))
-  snapshot[body_at..tag_at].copy_from(body)
-  snapshot.store_le64(tag_at, host.tag(snapshot[at - link_size..tag_at]))
-  at = tag_at + tag_size
+  snapshot[body_start..tag_start].copy_from(body)
+  snapshot.store_le64(tag_start, host.tag(snapshot[at - link_size..tag_start]))
+  at = tag_start + tag_size
 }
 
 // Verifies the section at `at`, and moves `at` past it. Only the body's size is used before the tag
@@ -133,15 +145,70 @@ pub fn write_section(
 fn read_section(snapshot: [u8], edit at: Size, section: Section, host: HostSecret) -> Verified
     fails Refusal {
   require link_size <= at
+  claim succeeds == is_tagged(snapshot, old at, section, host)
+  claim if succeeds {
+    at == end(snapshot, old at) and is_found_at(snapshot, old at, result)
+  }
 
   body_size = snapshot.le32(at + 4) else fail :truncated(section)
-  body_at = at + section_header_size
-  tag_at = body_at + body_size
-  tag = snapshot.le64(tag_at) else fail :truncated(section)
-  if tag != host.tag(snapshot[at - link_size..tag_at]) { fail :bad_tag(section) }
+  body_start = at + section_header_size
+  tag_start = body_start + body_size
+  tag = snapshot.le64(tag_start) else fail :truncated(section)
+  if tag != host.tag(snapshot[at - link_size..tag_start]) { fail :bad_tag(section) }
   if snapshot.load_le16(at) != section.code { fail :malformed(section) }
 
   version = snapshot.load_le16(at + 2)
-  at = tag_at + tag_size
-  Verified { section, version, body: snapshot[body_at..tag_at] }
+  at = tag_start + tag_size
+  Verified { section, version, body: snapshot[body_start..tag_start] }
+}
+
+// ## The format, for claims
+// These functions give a value for any input, but it only means something where `is_tagged` holds.
+
+// Whether the bytes are a header, then four sections whose tags match, and nothing else.
+pub spec fn is_genuine(snapshot: [u8], host: HostSecret) -> Bool {
+  snapshot.starts_with("VCPU")
+    and is_tagged(snapshot, start(snapshot, :general), :general, host)
+    and is_tagged(snapshot, start(snapshot, :control), :control, host)
+    and is_tagged(snapshot, start(snapshot, :vector), :vector, host)
+    and is_tagged(snapshot, start(snapshot, :timer), :timer, host)
+    and end(snapshot, start(snapshot, :timer)) == snapshot.size
+}
+
+// Whether a whole section of this kind begins at `at`, and its tag matches.
+pub spec fn is_tagged(snapshot: [u8], at: Int, section: Section, host: HostSecret) -> Bool {
+  tag_start = end(snapshot, at) - 8
+  8 <= at
+    and tag_start + 8 <= snapshot.size
+    and snapshot.load_le16(at) == section.code
+    and snapshot.load_le64(tag_start) == host.correct_tag(snapshot[at - 8..tag_start])
+}
+
+pub spec fn start(snapshot: [u8], section: Section) -> Int {
+  match section {
+    :general => 8
+    :control => end(snapshot, 8)
+    :vector => end(snapshot, end(snapshot, 8))
+    :timer => end(snapshot, end(snapshot, end(snapshot, 8)))
+  }
+}
+
+pub spec fn end(snapshot: [u8], at: Int) -> Int {
+  at + 16 + if 0 <= at <= snapshot.size - 8 { Int(snapshot.load_le32(at + 4)) } else { 0 }
+}
+
+pub spec fn version_at(snapshot: [u8], at: Int) -> u16 {
+  if 0 <= at <= snapshot.size - 8 { snapshot.load_le16(at + 2) } else { 0 }
+}
+
+pub spec fn body_at(snapshot: [u8], at: Int) -> [u8] {
+  if 0 <= at and end(snapshot, at) <= snapshot.size {
+    snapshot[at + 8..end(snapshot, at) - 8]
+  } else {
+    []
+  }
+}
+
+spec fn is_found_at(snapshot: [u8], at: Int, saved: Verified) -> Bool {
+  saved.version == version_at(snapshot, at) and saved.body == body_at(snapshot, at)
 }

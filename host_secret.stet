@@ -31,4 +31,16 @@ pub fn HostSecret.new(bytes: [u8]) -> HostSecret fails WrongSecretSize {
 }
 
 // Returns the SipHash-2-4 of the message. It's internal so that a caller can't tag arbitrary bytes.
-internal fn HostSecret.tag(self, message: [u8]) -> u64 { siphash.siphash(reveal @key, message) }
+internal fn HostSecret.tag(self, message: [u8]) -> u64 {
+  claim result == @correct_tag(message)
+
+  siphash.siphash(@revealed_key(), message)
+}
+
+// SipHash-2-4 as std specifies it.
+internal spec fn HostSecret.correct_tag(self, message: [u8]) -> u64 {
+  opaque
+  siphash.siphash_spec(@revealed_key()[..], message, 2, 4)
+}
+
+fn HostSecret.revealed_key(self) -> [u8; key_size] { reveal @key }

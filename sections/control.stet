@@ -41,6 +41,8 @@ fn V2.upgraded(self) -> Control {
 }
 
 pub fn encode(state: Control) -> [u8; size] {
+  claim holds(result[..], version, state)
+
   var body = [u8(0); size]
   body.store_le64(0, state.cr0)
   body.store_le64(8, state.cr2)
@@ -55,6 +57,9 @@ pub fn encode(state: Control) -> [u8; size] {
 }
 
 pub fn decode(saved: Verified) -> Control fails Refusal {
+  claim succeeds == fits(saved.body, saved.version)
+  claim if succeeds { holds(saved.body, saved.version, result) }
+
   match saved.version {
     1 if saved.body.size == v1_size => read_v1(saved.body).upgraded().upgraded()
     2 if saved.body.size == v2_size => read_v2(saved.body).upgraded()
@@ -86,4 +91,23 @@ fn read_v3(body: [u8]) -> Control {
   require body.size >= size
 
   Control { ..read_v2(body).upgraded(), xcr0: body.load_le64(56), pkru: body.load_le32(64) }
+}
+
+// Whether `saved_at` is a known version, and the body has that version's size.
+pub spec fn fits(body: [u8], saved_at: u16) -> Bool {
+  (saved_at, body.size) is (1, 48) | (2, 56) | (3, 68)
+}
+
+// Whether each field of `state` is what the body has for it, or else its documented default.
+pub spec fn holds(body: [u8], saved_at: u16, state: Control) -> Bool {
+  fits(body, saved_at)
+    and state.cr0 == body.load_le64(0)
+    and state.cr2 == body.load_le64(8)
+    and state.cr3 == body.load_le64(16)
+    and state.cr4 == body.load_le64(24)
+    and state.cr8 == body.load_le64(32)
+    and state.efer == body.load_le64(40)
+    and state.pat == (if saved_at >= 2 { body.load_le64(48) } else { 0x0007_0406_0007_0406 })
+    and state.xcr0 == (if saved_at >= 3 { body.load_le64(56) } else { 1 })
+    and state.pkru == (if saved_at >= 3 { body.load_le32(64) } else { 0 })
 }

@@ -25,6 +25,8 @@ fn V1.upgraded(self) -> General {
 }
 
 pub fn encode(state: General) -> [u8; size] {
+  claim holds(result[..], version, state)
+
   var body = [u8(0); size]
   for i in 0..16 { body.store_le64(8 * i, state.registers[i]) }
   body.store_le64(128, state.rip)
@@ -36,6 +38,9 @@ pub fn encode(state: General) -> [u8; size] {
 }
 
 pub fn decode(saved: Verified) -> General fails Refusal {
+  claim succeeds == fits(saved.body, saved.version)
+  claim if succeeds { holds(saved.body, saved.version, result) }
+
   match saved.version {
     1 if saved.body.size == v1_size => read_v1(saved.body).upgraded()
     2 if saved.body.size == size => read_v2(saved.body)
@@ -60,4 +65,18 @@ fn read_v2(body: [u8]) -> General {
     gs_base: body.load_le64(152),
     kernel_gs_base: body.load_le64(160),
   }
+}
+
+// Whether `saved_at` is a known version, and the body has that version's size.
+pub spec fn fits(body: [u8], saved_at: u16) -> Bool { (saved_at, body.size) is (1, 144) | (2, 168) }
+
+// Whether each field of `state` is what the body has for it, or else its documented default.
+pub spec fn holds(body: [u8], saved_at: u16, state: General) -> Bool {
+  fits(body, saved_at)
+    and (every i in 0..16 { state.registers[i] == body.load_le64(8 * i) })
+    and state.rip == body.load_le64(128)
+    and state.rflags == body.load_le64(136)
+    and state.fs_base == (if saved_at >= 2 { body.load_le64(144) } else { 0 })
+    and state.gs_base == (if saved_at >= 2 { body.load_le64(152) } else { 0 })
+    and state.kernel_gs_base == (if saved_at >= 2 { body.load_le64(160) } else { 0 })
 }

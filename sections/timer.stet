@@ -20,6 +20,8 @@ data V1 { tsc: u64, tsc_khz: u32 }
 fn V1.upgraded(self) -> Timer { Timer { tsc: @tsc, tsc_khz: @tsc_khz } }
 
 pub fn encode(state: Timer) -> [u8; size] {
+  claim holds(result[..], version, state)
+
   var body = [u8(0); size]
   body.store_le64(0, state.tsc)
   body.store_le32(8, state.tsc_khz)
@@ -29,6 +31,9 @@ pub fn encode(state: Timer) -> [u8; size] {
 }
 
 pub fn decode(saved: Verified) -> Timer fails Refusal {
+  claim succeeds == fits(saved.body, saved.version)
+  claim if succeeds { holds(saved.body, saved.version, result) }
+
   match saved.version {
     1 if saved.body.size == v1_size => read_v1(saved.body).upgraded()
     2 if saved.body.size == size => read_v2(saved.body)
@@ -50,4 +55,16 @@ fn read_v2(body: [u8]) -> Timer {
     tsc_deadline: body.load_le64(12),
     tsc_aux: body.load_le32(20),
   }
+}
+
+// Whether `saved_at` is a known version, and the body has that version's size.
+pub spec fn fits(body: [u8], saved_at: u16) -> Bool { (saved_at, body.size) is (1, 12) | (2, 24) }
+
+// Whether each field of `state` is what the body has for it, or else its documented default.
+pub spec fn holds(body: [u8], saved_at: u16, state: Timer) -> Bool {
+  fits(body, saved_at)
+    and state.tsc == body.load_le64(0)
+    and state.tsc_khz == body.load_le32(8)
+    and state.tsc_deadline == (if saved_at >= 2 { body.load_le64(12) } else { 0 })
+    and state.tsc_aux == (if saved_at >= 2 { body.load_le32(20) } else { 0 })
 }

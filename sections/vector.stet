@@ -33,6 +33,8 @@ fn V1.upgraded(self) -> V2 { V2 { xmm: @xmm } }
 fn V2.upgraded(self) -> Vector { Vector { xmm: @xmm, mxcsr: @mxcsr } }
 
 pub fn encode(state: Vector) -> [u8; size] {
+  claim holds(result[..], version, state)
+
   var body = [u8(0); size]
   store_bank(edit body, 0, state.xmm)
   body.store_le32(256, state.mxcsr)
@@ -41,6 +43,9 @@ pub fn encode(state: Vector) -> [u8; size] {
 }
 
 pub fn decode(saved: Verified) -> Vector fails Refusal {
+  claim succeeds == fits(saved.body, saved.version)
+  claim if succeeds { holds(saved.body, saved.version, result) }
+
   match saved.version {
     1 if saved.body.size == v1_size => read_v1(saved.body).upgraded().upgraded()
     2 if saved.body.size == v2_size => read_v2(saved.body).upgraded()
@@ -85,4 +90,27 @@ fn load_bank(body: [u8], at: Size) -> Bank {
   }
 
   bank
+}
+
+// Whether `saved_at` is a known version, and the body has that version's size.
+pub spec fn fits(body: [u8], saved_at: u16) -> Bool {
+  (saved_at, body.size) is (1, 256) | (2, 260) | (3, 516)
+}
+
+// Whether each field of `state` is what the body has for it, or else its documented default.
+pub spec fn holds(body: [u8], saved_at: u16, state: Vector) -> Bool {
+  fits(body, saved_at)
+    and has_bank(body, 0, state.xmm)
+    and state.mxcsr == (if saved_at >= 2 { body.load_le32(256) } else { 0x1f80 })
+    and (if saved_at >= 3 {
+      has_bank(body, 260, state.ymm_high)
+    } else {
+      state.ymm_high == [u128.zero; 16]
+    })
+}
+
+spec fn has_bank(body: [u8], at: Int, bank: Bank) -> Bool {
+  0 <= at <= body.size - 256 and every i in 0..16 {
+    bank[i].low == body.load_le64(at + 16 * i) and bank[i].high == body.load_le64(at + 16 * i + 8)
+  }
 }
