@@ -103,6 +103,7 @@ pub fn verify(snapshot: [u8], host: HostSecret) -> Contents fails Refusal {
 
 pub fn write_header(edit snapshot: [u8], id: u32) {
   require snapshot.size >= header_size
+  claim snapshot.starts_with("VCPU") and snapshot.load_le32(4) == id
 
   snapshot[..4].copy_from(magic)
   snapshot.store_le32(4, id)

@@ -9,7 +9,7 @@ pub module
 // This covers the modules below too, so no snapshot can crash the host that reads it.
 must not panic
 
-import ./envelope { write_header, write_section }
+import ./envelope { body_at, is_genuine, start, version_at, write_header, write_section }
 import ./host_secret
 import ./sections/control
 import ./sections/general
@@ -55,6 +55,14 @@ pub const snapshot_size = envelope.header_size + 4 * envelope.section_overhead +
 
 // Returns a snapshot with each section at its current version.
 pub fn save(vcpu: Vcpu, host: HostSecret) -> [u8; snapshot_size] {
+  claim is_genuine(result[..], host) and holds(result[..], vcpu)
+  claim has_versions(result[..], current_versions)
+  claim body(result[..], :general) == general.encode(vcpu.general)[..]
+  claim body(result[..], :control) == control.encode(vcpu.control)[..]
+  claim body(result[..], :vector) == vector.encode(vcpu.vector)[..]
+  claim body(result[..], :timer) == timer.encode(vcpu.timer)[..]
+  claim never allocates
+
   var out = [u8(0); snapshot_size]
   var at: Size = envelope.header_size
   write_header(edit out, vcpu.id)
@@ -62,12 +70,28 @@ pub fn save(vcpu: Vcpu, host: HostSecret) -> [u8; snapshot_size] {
   write_section(edit out, edit at, :control, control.version, control.encode(vcpu.control), host)
   write_section(edit out, edit at, :vector, vector.version, vector.encode(vcpu.vector), host)
   write_section(edit out, edit at, :timer, timer.version, timer.encode(vcpu.timer), host)
+
+  // Each section is still as it was written, once the later ones have been.
+  prove out.load_le32(4) == vcpu.id
+  prove start(out[..], :control) == 192
+  prove start(out[..], :vector) == 276
+  prove start(out[..], :timer) == 808
+  prove version_at(out[..], 8) == general.version
+  prove version_at(out[..], 192) == control.version
+  prove version_at(out[..], 276) == vector.version
+  prove body_at(out[..], 8) == general.encode(vcpu.general)[..]
+  prove body_at(out[..], 192) == control.encode(vcpu.control)[..]
+  prove body_at(out[..], 276) == vector.encode(vcpu.vector)[..]
   out
 }
 
 // Returns the vCPU that a snapshot holds. An older section is upgraded one version at a time, and
 // the fields that it lacked get their defaults. A refusal leaves nothing behind.
 pub fn load(snapshot: [u8], host: HostSecret) -> Vcpu fails Refusal {
+  claim succeeds == (is_genuine(snapshot, host) and fits(snapshot))
+  claim if succeeds { holds(snapshot, result) }
+  claim never allocates
+
   saved = envelope.verify(snapshot, host)
   Vcpu {
     id: saved.id,
@@ -80,11 +104,17 @@ pub fn load(snapshot: [u8], host: HostSecret) -> Vcpu fails Refusal {
 
 // Rewrites a snapshot at the current versions, for keeping. It refuses whatever `load` does.
 pub fn upgrade(snapshot: [u8], host: HostSecret) -> [u8; snapshot_size] fails Refusal {
+  claim succeeds == (is_genuine(snapshot, host) and fits(snapshot))
+  claim never allocates
+
   save(load(snapshot, host), host)
 }
 
 // Checks a snapshot's tags, and returns its sections' versions, even if they're too new to load.
 pub fn versions(snapshot: [u8], host: HostSecret) -> Versions fails Refusal {
+  claim succeeds == is_genuine(snapshot, host)
+  claim if succeeds { has_versions(snapshot, result) }
+
   saved = envelope.verify(snapshot, host)
   Versions {
     general: saved.general.version,
@@ -92,4 +122,36 @@ pub fn versions(snapshot: [u8], host: HostSecret) -> Versions fails Refusal {
     vector: saved.vector.version,
     timer: saved.timer.version,
   }
+}
+
+// Whether each section has a known version, and that version's size.
+spec fn fits(snapshot: [u8]) -> Bool {
+  general.fits(body(snapshot, :general), version(snapshot, :general))
+    and control.fits(body(snapshot, :control), version(snapshot, :control))
+    and vector.fits(body(snapshot, :vector), version(snapshot, :vector))
+    and timer.fits(body(snapshot, :timer), version(snapshot, :timer))
+}
+
+// Whether each field of `vcpu` is what the snapshot has for it, or else its documented default.
+spec fn holds(snapshot: [u8], vcpu: Vcpu) -> Bool {
+  snapshot.le32(4) == vcpu.id
+    and general.holds(body(snapshot, :general), version(snapshot, :general), vcpu.general)
+    and control.holds(body(snapshot, :control), version(snapshot, :control), vcpu.control)
+    and vector.holds(body(snapshot, :vector), version(snapshot, :vector), vcpu.vector)
+    and timer.holds(body(snapshot, :timer), version(snapshot, :timer), vcpu.timer)
+}
+
+spec fn has_versions(snapshot: [u8], expected: Versions) -> Bool {
+  version(snapshot, :general) == expected.general
+    and version(snapshot, :control) == expected.control
+    and version(snapshot, :vector) == expected.vector
+    and version(snapshot, :timer) == expected.timer
+}
+
+spec fn version(snapshot: [u8], section: Section) -> u16 {
+  version_at(snapshot, start(snapshot, section))
+}
+
+spec fn body(snapshot: [u8], section: Section) -> [u8] {
+  body_at(snapshot, start(snapshot, section))
 }
