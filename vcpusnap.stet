@@ -57,11 +57,13 @@ pub const snapshot_size = envelope.header_size + 4 * envelope.section_overhead +
 pub fn save(vcpu: Vcpu, host: HostSecret) -> [u8; snapshot_size] {
   claim is_genuine(result[..], host) and holds(result[..], vcpu)
   claim has_versions(result[..], current_versions)
+  claim never allocates
+
+  // Each body depends on the registers alone, so the secret can't be in one.
   claim body(result[..], :general) == general.encode(vcpu.general)[..]
   claim body(result[..], :control) == control.encode(vcpu.control)[..]
   claim body(result[..], :vector) == vector.encode(vcpu.vector)[..]
   claim body(result[..], :timer) == timer.encode(vcpu.timer)[..]
-  claim never allocates
 
   var out = [u8(0); snapshot_size]
   var at: Size = envelope.header_size
