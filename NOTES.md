@@ -17,4 +17,5 @@
 ## Other rules
 - Register values aren't judged. One that a processor would reject is saved and loaded as it is.
 - A snapshot is only ever written at the current versions, so a machine can't move back to an older host.
-- If a snapshot has several faults, the first one in its framing or tags is reported before any about a version.
+- If a snapshot has several faults, the first one in its framing or tags is reported before any about a version. Framing covers the header, a section that's cut short or of the wrong kind, and trailing bytes. A section's tag is checked before its kind.
+- If several genuine sections are too new, or the wrong size for their versions, the first one that's stored is reported.

@@ -83,6 +83,7 @@ pub data Contents {
 // Checks every tag, and returns the sections only if they all match.
 pub fn verify(snapshot: [u8], host: HostSecret) -> Contents fails Refusal {
   claim succeeds == is_genuine(snapshot, host)
+  claim if fails refusal { first_fault(snapshot, host) == refusal }
   claim if succeeds {
     result.id == snapshot.load_le32(4)
       and is_found_at(snapshot, start(snapshot, :general), result.general)
@@ -147,6 +148,7 @@ fn read_section(snapshot: [u8], edit at: Size, section: Section, host: HostSecre
     fails Refusal {
   require link_size <= at
   claim succeeds == is_tagged(snapshot, old at, section, host)
+  claim if fails refusal { section_fault(snapshot, old at, section, host) == refusal }
   claim if succeeds {
     at == end(snapshot, old at) and is_found_at(snapshot, old at, result)
   }
@@ -164,7 +166,8 @@ fn read_section(snapshot: [u8], edit at: Size, section: Section, host: HostSecre
 }
 
 // ## The format, for claims
-// These functions give a value for any input, but it only means something where `is_tagged` holds.
+// These functions give a value for any input. A section's position, version and body only mean
+// something if it lies within the snapshot.
 
 // Whether the bytes are a header, then four sections whose tags match, and nothing else.
 pub spec fn is_genuine(snapshot: [u8], host: HostSecret) -> Bool {
@@ -178,10 +181,31 @@ pub spec fn is_genuine(snapshot: [u8], host: HostSecret) -> Bool {
 
 // Whether a whole section of this kind begins at `at`, and its tag matches.
 pub spec fn is_tagged(snapshot: [u8], at: Int, section: Section, host: HostSecret) -> Bool {
+  tag_matches(snapshot, at, host) and snapshot.load_le16(at) == section.code
+}
+
+// The first fault in a snapshot's framing or tags, reading from the front.
+pub spec fn first_fault(snapshot: [u8], host: HostSecret) -> Refusal? {
+  if snapshot.size < 8 or not snapshot.starts_with("VCPU") { return :not_a_snapshot }
+  section_fault(snapshot, start(snapshot, :general), :general, host)
+    else section_fault(snapshot, start(snapshot, :control), :control, host)
+    else section_fault(snapshot, start(snapshot, :vector), :vector, host)
+    else section_fault(snapshot, start(snapshot, :timer), :timer, host)
+    else if end(snapshot, start(snapshot, :timer)) < snapshot.size { :trailing_bytes } else { none }
+}
+
+spec fn section_fault(snapshot: [u8], at: Int, section: Section, host: HostSecret) -> Refusal? {
+  if at < 8 or end(snapshot, at) > snapshot.size { return :truncated(section) }
+  if not tag_matches(snapshot, at, host) { return :bad_tag(section) }
+  if snapshot.load_le16(at) != section.code { return :malformed(section) }
+  none
+}
+
+// Whether a whole section begins at `at`, and its tag matches, whatever its kind.
+pub spec fn tag_matches(snapshot: [u8], at: Int, host: HostSecret) -> Bool {
   tag_start = end(snapshot, at) - 8
   8 <= at
     and tag_start + 8 <= snapshot.size
-    and snapshot.load_le16(at) == section.code
     and snapshot.load_le64(tag_start) == host.correct_tag(snapshot[at - 8..tag_start])
 }
 

@@ -92,6 +92,7 @@ pub fn save(vcpu: Vcpu, host: HostSecret) -> [u8; snapshot_size] {
 pub fn load(snapshot: [u8], host: HostSecret) -> Vcpu fails Refusal {
   claim succeeds == (is_genuine(snapshot, host) and fits(snapshot))
   claim if succeeds { holds(snapshot, result) }
+  claim if fails refusal { first_fault(snapshot, host) == refusal }
   claim never allocates
 
   saved = envelope.verify(snapshot, host)
@@ -107,6 +108,7 @@ pub fn load(snapshot: [u8], host: HostSecret) -> Vcpu fails Refusal {
 // Rewrites a snapshot at the current versions, for keeping. It refuses whatever `load` does.
 pub fn upgrade(snapshot: [u8], host: HostSecret) -> [u8; snapshot_size] fails Refusal {
   claim succeeds == (is_genuine(snapshot, host) and fits(snapshot))
+  claim if fails refusal { first_fault(snapshot, host) == refusal }
   claim never allocates
 
   save(load(snapshot, host), host)
@@ -116,6 +118,7 @@ pub fn upgrade(snapshot: [u8], host: HostSecret) -> [u8; snapshot_size] fails Re
 pub fn versions(snapshot: [u8], host: HostSecret) -> Versions fails Refusal {
   claim succeeds == is_genuine(snapshot, host)
   claim if succeeds { has_versions(snapshot, result) }
+  claim if fails refusal { envelope.first_fault(snapshot, host) == refusal }
 
   saved = envelope.verify(snapshot, host)
   Versions {
@@ -126,12 +129,37 @@ pub fn versions(snapshot: [u8], host: HostSecret) -> Versions fails Refusal {
   }
 }
 
+// The fault that's reported. Any in the framing or tags comes before any about a version.
+spec fn first_fault(snapshot: [u8], host: HostSecret) -> Refusal? {
+  envelope.first_fault(snapshot, host)
+    else schema_fault(snapshot, :general, current_versions.general)
+    else schema_fault(snapshot, :control, current_versions.control)
+    else schema_fault(snapshot, :vector, current_versions.vector)
+    else schema_fault(snapshot, :timer, current_versions.timer)
+}
+
+spec fn schema_fault(snapshot: [u8], section: Section, newest: u16) -> Refusal? {
+  saved_at = version(snapshot, section)
+  if saved_at > newest { return :too_new(section, saved_at) }
+  if not section_fits(snapshot, section) { return :malformed(section) }
+  none
+}
+
 // Whether each section has a known version, and that version's size.
 spec fn fits(snapshot: [u8]) -> Bool {
-  general.fits(body(snapshot, :general), version(snapshot, :general))
-    and control.fits(body(snapshot, :control), version(snapshot, :control))
-    and vector.fits(body(snapshot, :vector), version(snapshot, :vector))
-    and timer.fits(body(snapshot, :timer), version(snapshot, :timer))
+  section_fits(snapshot, :general)
+    and section_fits(snapshot, :control)
+    and section_fits(snapshot, :vector)
+    and section_fits(snapshot, :timer)
+}
+
+spec fn section_fits(snapshot: [u8], section: Section) -> Bool {
+  match section {
+    :general => general.fits(body(snapshot, section), version(snapshot, section))
+    :control => control.fits(body(snapshot, section), version(snapshot, section))
+    :vector => vector.fits(body(snapshot, section), version(snapshot, section))
+    :timer => timer.fits(body(snapshot, section), version(snapshot, section))
+  }
 }
 
 // Whether each field of `vcpu` is what the snapshot has for it, or else its documented default.

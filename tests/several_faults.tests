@@ -1,0 +1,82 @@
+// Which refusal is given when a snapshot has more than one fault.
+import vcpusnap { HostSecret, Refusal, Section, load, upgrade, versions }
+import ./plain { key, parts, sample, tagged }
+
+type Fault = sound | altered | wrong_kind | altered_wrong_kind | newer | wrong_size
+type Ending = whole | cut_short | extra_byte
+
+// A fault for each section, in the order that they're stored.
+type Faults = [Fault; 4]
+
+const newer_version: u16 = 9
+
+fn faulty(faults: Faults, ending: Ending) -> List<u8> {
+  var sections = parts(sample())
+  for i, fault in faults {
+    if fault is :wrong_kind | :altered_wrong_kind { sections[i].code = 7 }
+    if fault is :newer { sections[i].version = newer_version }
+    if fault is :wrong_size { sections[i].body.push(0) }
+  }
+
+  var snapshot = tagged(3, sections), body_start = 16
+  for i, fault in faults {
+    if fault is :altered | :altered_wrong_kind { snapshot[body_start] ^= 1 }
+    body_start += sections[i].body.size + 16
+  }
+
+  if ending is :cut_short { snapshot.truncate(snapshot.size - 1) }
+  if ending is :extra_byte { snapshot.push(0) }
+  snapshot
+}
+
+// Lists every fault in the framing and tags, from the front of the snapshot to its back.
+fn framing_faults(faults: Faults, ending: Ending) -> List<Refusal> {
+  var found = List<Refusal>()
+  for i, section in Section.all {
+    if section is :timer and ending is :cut_short { found.push(:truncated(section)) }
+    if faults[i] is :altered | :altered_wrong_kind { found.push(:bad_tag(section)) }
+    if faults[i] is :wrong_kind | :altered_wrong_kind { found.push(:malformed(section)) }
+  }
+
+  if ending is :extra_byte { found.push(:trailing_bytes) }
+  found
+}
+
+fn version_faults(faults: Faults) -> List<Refusal> {
+  var found = List<Refusal>()
+  for i, section in Section.all {
+    if faults[i] is :newer { found.push(:too_new(section, newer_version)) }
+    if faults[i] is :wrong_size { found.push(:malformed(section)) }
+  }
+
+  found
+}
+
+fn refusal<T>(call: fn() -> T fails Refusal) -> Refusal? {
+  _ = call() catch e { return e }
+  none
+}
+
+test "trailing bytes are reported before a section that's too new" {
+  snapshot = faulty([:newer, :sound, :sound, :sound], :extra_byte)
+  expect load(snapshot, HostSecret(key)) fails :trailing_bytes
+}
+
+test "every mix of faults is reported by the first in its framing or tags, or else its versions" {
+  host = HostSecret(key)
+  ending = each(Ending.all)
+  general = each(Fault.all)
+  for control in Fault.all {
+    for vector in Fault.all {
+      for timer in Fault.all {
+        faults = [general, control, vector, timer]
+        snapshot = faulty(faults, ending)
+        framing = framing_faults(faults, ending)
+        all = framing + version_faults(faults)
+        expect refusal(() => load(snapshot, host)) == all.first()
+        expect refusal(() => upgrade(snapshot, host)) == all.first()
+        expect refusal(() => versions(snapshot, host)) == framing.first()
+      }
+    }
+  }
+}
