@@ -1,5 +1,6 @@
 // Laws that involve several of the package's calls.
-import ./vcpusnap { HostSecret, Vcpu, load, save, upgrade, versions }
+import ./envelope { body_at, end, start, tag_matches, version_at }
+import ./vcpusnap { HostSecret, Section, Vcpu, load, save, upgrade, versions }
 
 // A vCPU comes back exactly as it was saved.
 pub proof fn reads_back(vcpu: Vcpu, host: HostSecret) { claim load(save(vcpu, host), host) == vcpu }
@@ -31,4 +32,105 @@ pub proof fn only_tags_depend_on_the_secret(vcpu: Vcpu, host: HostSecret, other:
   claim one[192..268] == two[192..268]
   claim one[276..800] == two[276..800]
   claim one[808..840] == two[808..840]
+}
+
+// ## What a reader of snapshots can learn
+// Each law compares two worlds, in which both the secret and the snapshot's tags may be anything.
+// If the same tags match in both, a caller sees the same thing. So all that a call tells of the
+// secret is whether tags match, and a near miss looks like any other wrong tag.
+
+pub proof fn load_hides_the_secret(one: [u8], host: HostSecret, two: [u8], other: HostSecret) {
+  require are_alike(one, host, two, other)
+
+  claim if load(one, host) returns vcpu { load(two, other) == vcpu }
+  claim if load(one, host) fails refusal { load(two, other) fails refusal }
+
+  same_sections(one, two)
+  prove envelope.first_fault(one, host) == envelope.first_fault(two, other)
+  prove envelope.is_genuine(one, host) == envelope.is_genuine(two, other)
+}
+
+pub proof fn versions_hides_the_secret(one: [u8], host: HostSecret, two: [u8], other: HostSecret) {
+  require are_alike(one, host, two, other)
+
+  claim if versions(one, host) returns found { versions(two, other) == found }
+  claim if versions(one, host) fails refusal { versions(two, other) fails refusal }
+
+  same_sections(one, two)
+}
+
+pub proof fn upgrade_hides_the_secret(one: [u8], host: HostSecret, two: [u8], other: HostSecret) {
+  require are_alike(one, host, two, other)
+
+  claim if upgrade(one, host) returns upgraded {
+    differ_only_in_tags(upgraded[..], upgrade(two, other)[..])
+  }
+
+  claim if upgrade(one, host) fails refusal { upgrade(two, other) fails refusal }
+
+  same_sections(one, two)
+  load_hides_the_secret(one, host, two, other)
+  if load(one, host) returns vcpu { saves_differ_only_in_tags(vcpu, host, other) }
+}
+
+// The laws above aren't empty. One vCPU that's saved under any two secrets makes two such worlds.
+pub proof fn saves_are_alike(vcpu: Vcpu, host: HostSecret, other: HostSecret) {
+  claim are_alike(save(vcpu, host)[..], host, save(vcpu, other)[..], other)
+
+  saves_differ_only_in_tags(vcpu, host, other)
+  same_sections(save(vcpu, host)[..], save(vcpu, other)[..])
+}
+
+// Whether two snapshots differ only in their tags, and the same ones match under their secrets.
+spec fn are_alike(one: [u8], host: HostSecret, two: [u8], other: HostSecret) -> Bool {
+  differ_only_in_tags(one, two) and every section: Section {
+    tag_matches(one, start(one, section), host) == tag_matches(two, start(one, section), other)
+  }
+}
+
+spec fn differ_only_in_tags(one: [u8], two: [u8]) -> Bool {
+  one.size == two.size and every at in 0..one.size { one[at] == two[at] or is_in_a_tag(one, at) }
+}
+
+spec fn is_in_a_tag(snapshot: [u8], at: Int) -> Bool {
+  any section: Section {
+    tag_end = end(snapshot, start(snapshot, section))
+    tag_end - 8 <= at < tag_end
+  }
+}
+
+// ## Lemmas
+
+proof fn saves_differ_only_in_tags(vcpu: Vcpu, host: HostSecret, other: HostSecret) {
+  claim differ_only_in_tags(save(vcpu, host)[..], save(vcpu, other)[..])
+
+  only_tags_depend_on_the_secret(vcpu, host, other)
+  spec one = save(vcpu, host)[..]
+  prove start(one, :control) == 192
+  prove start(one, :vector) == 276
+  prove start(one, :timer) == 808
+  prove end(one, start(one, :general)) == 192
+  prove end(one, start(one, :control)) == 276
+  prove end(one, start(one, :vector)) == 808
+  prove end(one, start(one, :timer)) == 848
+}
+
+// Tags don't overlap the header or any section's framing or body, so those are the same in both.
+proof fn same_sections(one: [u8], two: [u8]) {
+  require differ_only_in_tags(one, two)
+
+  claim if one.size >= 8 { one[..8] == two[..8] }
+  claim is_same_section(one, two, start(one, :general))
+  claim is_same_section(one, two, start(one, :control))
+  claim is_same_section(one, two, start(one, :vector))
+  claim is_same_section(one, two, start(one, :timer))
+}
+
+spec fn is_same_section(one: [u8], two: [u8], at: Int) -> Bool {
+  end(one, at) == end(two, at)
+    and version_at(one, at) == version_at(two, at)
+    and body_at(one, at) == body_at(two, at)
+    and if 0 <= at <= one.size - 8 and one.size == two.size {
+      one.load_le16(at) == two.load_le16(at)
+    }
 }

@@ -46,6 +46,15 @@ test "another secret can't load a snapshot" (vcpu: Vcpu, other_key: [u8; 16]) {
   if other_key != key { expect refusal(saved(vcpu), other_key) == :bad_tag(:general) }
 }
 
+test "every wrong tag gets the same refusal, under any secret" (any_key: [u8; 16], error: u64) {
+  section = each(Section.all)
+  (_, end) = extent(section)
+  var snapshot = tagged(3, parts(sample()), any_key)
+  snapshot.store_le64(end - 8, snapshot.load_le64(end - 8) ^ error)
+  expected: Refusal? = if error == 0 { none } else { :bad_tag(section) }
+  expect refusal(snapshot, any_key) == expected
+}
+
 test "genuine sections of two snapshots can't be mixed" {
   var later = sample()
   later.general.rip += 1
