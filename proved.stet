@@ -68,7 +68,6 @@ pub proof fn upgrade_hides_the_secret(one: [u8], host: HostSecret, two: [u8], ot
 
   claim if upgrade(one, host) fails refusal { upgrade(two, other) fails refusal }
 
-  same_sections(one, two)
   load_hides_the_secret(one, host, two, other)
   if load(one, host) returns vcpu { saves_differ_only_in_tags(vcpu, host, other) }
 }
@@ -78,7 +77,6 @@ pub proof fn saves_are_alike(vcpu: Vcpu, host: HostSecret, other: HostSecret) {
   claim are_alike(save(vcpu, host)[..], host, save(vcpu, other)[..], other)
 
   saves_differ_only_in_tags(vcpu, host, other)
-  same_sections(save(vcpu, host)[..], save(vcpu, other)[..])
 }
 
 // Whether two snapshots differ only in their tags, and the same ones match under their secrets.
@@ -105,14 +103,6 @@ proof fn saves_differ_only_in_tags(vcpu: Vcpu, host: HostSecret, other: HostSecr
   claim differ_only_in_tags(save(vcpu, host)[..], save(vcpu, other)[..])
 
   only_tags_depend_on_the_secret(vcpu, host, other)
-  spec one = save(vcpu, host)[..]
-  prove start(one, :control) == 192
-  prove start(one, :vector) == 276
-  prove start(one, :timer) == 808
-  prove end(one, start(one, :general)) == 192
-  prove end(one, start(one, :control)) == 276
-  prove end(one, start(one, :vector)) == 808
-  prove end(one, start(one, :timer)) == 848
 }
 
 // Tags don't overlap the header or any section's framing or body, so those are the same in both.
