@@ -1,0 +1,28 @@
+import local/vcpusnap
+pub type HostSecret = host_secret.HostSecret
+pub type WrongSecretSize = host_secret.WrongSecretSize
+pub type Section = envelope.Section
+pub type Refusal = envelope.Refusal
+pub type General = general.General
+pub type Control = control.Control
+pub type Vector = vector.Vector
+pub type Timer = timer.Timer
+pub data Vcpu { id: u32, general: General, control: Control, vector: Vector, timer: Timer }
+pub data Versions { general: u16, control: u16, vector: u16, timer: u16 }
+pub const current_versions: Versions = Versions {
+pub const snapshot_size = envelope.header_size + 4 * envelope.section_overhead + bodies_size
+pub fn save(vcpu: Vcpu, host: HostSecret) -> [u8; snapshot_size]
+pub fn load(snapshot: [u8], host: HostSecret) -> Vcpu fails Refusal
+pub fn upgrade(snapshot: [u8], host: HostSecret) -> [u8; snapshot_size] fails Refusal
+pub fn versions(snapshot: [u8], host: HostSecret) -> Versions fails Refusal
+pub type HostSecret { key: Hidden<[u8; key_size]> }
+pub data WrongSecretSize {}
+WrongSecretSize is Shown
+pub fn HostSecret.new(bytes: [u8]) -> HostSecret fails WrongSecretSize
+pub table Section | code: u16 {
+pub type Refusal =
+Refusal is Shown
+pub data General {
+pub data Control {
+pub data Vector {
+pub data Timer {
