@@ -23,6 +23,11 @@ WrongSecretSize is Shown {
 // key, and cutting would make different keys equal.
 pub fn HostSecret.new(bytes: [u8]) -> HostSecret fails WrongSecretSize {
   claim fails == (bytes.size != 16)
+  claim if succeeds {
+    every message: [u8] {
+      result.correct_tag(message) == siphash.siphash_spec(bytes, message, 2, 4)
+    }
+  }
 
   if bytes.size != key_size { fail WrongSecretSize {} }
   var key = [u8(0); key_size]

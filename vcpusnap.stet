@@ -6,8 +6,9 @@
 
 pub module
 
-// This covers the modules below too, so no snapshot can crash the host that reads it.
+// These cover the modules below too, so no snapshot can crash or hang the host that reads it.
 must not panic
+must terminate
 
 import ./envelope { body_at, is_genuine, start, version_at, write_header, write_section }
 import ./host_secret
@@ -119,6 +120,7 @@ pub fn versions(snapshot: [u8], host: HostSecret) -> Versions fails Refusal {
   claim succeeds == is_genuine(snapshot, host)
   claim if succeeds { has_versions(snapshot, result) }
   claim if fails refusal { envelope.first_fault(snapshot, host) == refusal }
+  claim never allocates
 
   saved = envelope.verify(snapshot, host)
   Versions {
