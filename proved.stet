@@ -8,6 +8,8 @@ pub proof fn reads_back(vcpu: Vcpu, host: HostSecret) { claim load(save(vcpu, ho
 // A guest can't tell whether its snapshot was upgraded while it was stored.
 pub proof fn upgrade_keeps_registers(snapshot: [u8], host: HostSecret) {
   claim if upgrade(snapshot, host) returns upgraded { load(upgraded, host) == load(snapshot, host) }
+
+  if load(snapshot, host) returns vcpu { reads_back(vcpu, host) }
 }
 
 // No section comes out of an upgrade at a lower version than it went in.

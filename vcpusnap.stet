@@ -57,7 +57,7 @@ pub const snapshot_size = envelope.header_size + 4 * envelope.section_overhead +
 // Returns a snapshot with each section at its current version.
 pub fn save(vcpu: Vcpu, host: HostSecret) -> [u8; snapshot_size] {
   claim is_genuine(result[..], host) and holds(result[..], vcpu)
-  claim has_versions(result[..], current_versions)
+  claim has_versions(result[..], current_versions) and fits(result[..])
   claim never allocates
 
   // Each body depends on the registers alone, so the secret can't be in one.
