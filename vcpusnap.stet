@@ -109,6 +109,7 @@ pub fn load(snapshot: [u8], host: HostSecret) -> Vcpu fails Refusal {
 // Rewrites a snapshot at the current versions, for keeping. It refuses whatever `load` does.
 pub fn upgrade(snapshot: [u8], host: HostSecret) -> [u8; snapshot_size] fails Refusal {
   claim succeeds == (is_genuine(snapshot, host) and fits(snapshot))
+  claim if succeeds { has_versions(result[..], current_versions) }
   claim if fails refusal { first_fault(snapshot, host) == refusal }
   claim never allocates
 
