@@ -12,7 +12,8 @@
 3. A load that's refused leaves no partial state behind, and no input crashes it.
 4. An upgrade never lowers a section's version.
 5. An upgrade keeps every value that was saved, and every field that it adds holds its declared default.
-6. The host secret never appears in a snapshot, in printed output or in an error.
+6. The host secret never appears in a snapshot, in printed output or in an error. A refusal tells nothing of it but whether a tag matched.
+7. No caller can read the key back from a `HostSecret`, or have it tag anything but a snapshot that `save` or `upgrade` writes.
 
 ## Other rules
 - Register values aren't judged. One that a processor would reject is saved and loaded as it is.

@@ -70,15 +70,21 @@ A tag is a 64-bit SipHash-2-4 of its section and of the header or tag before it,
 
 ## What's proved
 - A saved vCPU loads with identical values, including every bit of its vector registers.
-- `load` and `upgrade` accept exactly the snapshots that are correctly framed, whose four tags match, and whose sections each have a known version and its size.
+- `load` and `upgrade` accept exactly the snapshots that are correctly framed, whose four tags match, and whose sections each have a known version and its size. `versions` needs only the framing and the tags.
+- A tag matches only if it's the SipHash-2-4 of the bytes that it covers, under the very key that you gave.
 - Each field that's loaded is the value in the snapshot, or the default above if its section's version lacked it.
-- An upgrade never lowers a section's version, and what it returns loads as the same vCPU as the original does.
-- The secret affects no byte of a snapshot but its four tags.
-- No input makes a call panic, and `save`, `load` and `upgrade` don't use the heap.
+- An upgrade takes each section to its current version and never lowers one, and what it returns loads as the same vCPU as the original does.
+- A refusal names the first fault in the framing or tags, reading from the front. Only if there's none does it name the first section that's too new or doesn't fit its version.
+- The secret affects no byte that `save` or `upgrade` writes but the four tags.
+- Besides those tags, all that `load`, `upgrade` and `versions` tell of the secret is whether a snapshot's tags match. Change the secret and the tags in any way that leaves the same ones matching, and you get the same vCPU, versions or refusal. So a near miss looks like any other wrong tag.
+- No input makes a call panic or run forever, and `save`, `load`, `upgrade` and `versions` don't use the heap.
 
-The compiler enforces two more rules. `load` can't change anything, and returns a whole vCPU or none, so a refusal leaves no partial state. And a `HostSecret` can't be printed or opened by a caller, and no failure has a field that could hold one. The bytes that you made it from are still yours to protect.
+The proofs stop at what a call returns or fails with. They say nothing of how long it takes, or of copies of the key that stay in memory. And they take SipHash's strength on trust: that a tag doesn't give the key away, and that a guess at one succeeds once in 2^64 tries.
+
+The compiler enforces two more rules. `load` can't change anything, and returns a whole vCPU or none, so a refusal leaves no partial state. And no call can print, log or write a file.
 
 ## What's only tested
-- That tags are computed under the very key that you gave, by SipHash's published vectors and by snapshots of each version that another implementation wrote.
-- That altering a snapshot makes a tag fail, for every single flipped bit, for mixed sections and for other secrets. In general that rests on SipHash, against which a guess succeeds once in 2^64 tries.
-- Which `Refusal` is given, and its wording.
+- That the key stays inside the package. test/key_stays_inside.sh adds it to a new project, and checks that a caller can't open, print, compare or encode a `HostSecret`, or tag bytes of its own choosing. It also fails if the package offers any function that isn't on a reviewed list. The bytes that you made the secret from are still yours to protect.
+- That altering a snapshot makes a tag fail, for every single flipped bit, for mixed sections and for other secrets. In general that rests on SipHash.
+- That Stet's SipHash is the standard one, by its published vectors and by snapshots of each version that another implementation wrote.
+- That `WrongSecretSize` holds nothing, and how each failure is worded.
