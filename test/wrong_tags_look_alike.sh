@@ -1,0 +1,18 @@
+#!/bin/sh
+# Checks that a near miss at a tag takes the same path through the code as any other wrong tag, or
+# else a forger could time their guesses. It looks at a JavaScript build, where a u64 is two numbers
+# and `==` stops at the first that differs. It starts in the package's folder.
+set -eu
+
+if ! command -v nodejs > /dev/null; then
+  echo "It needs Node.js, as nodejs on the PATH." > "$SKIP_FILE"
+  exit 0
+fi
+
+built=$(mktemp -d)
+trap 'rm -rf "$built"' EXIT
+
+stet build test/timing/library.stet --lib js -o "$built/library"
+
+# The JIT stops counting a function's calls once it has inlined them.
+nodejs --jitless test/timing/paths.mjs "$built/library/index.js" tests/golden/v3.snap
