@@ -18,6 +18,7 @@
 
 must not panic
 
+import sha256 { constant_time_eq }
 import ./host_secret { HostSecret }
 
 // A format with other sections needs another magic. Otherwise, cutting off a fifth section would
@@ -156,8 +157,11 @@ fn read_section(snapshot: [u8], edit at: Size, section: Section, host: HostSecre
   body_size = snapshot.le32(at + 4) else fail :truncated(section)
   body_start = at + section_header_size
   tag_start = body_start + body_size
-  tag = snapshot.le64(tag_start) else fail :truncated(section)
-  if tag != host.tag(snapshot[at - link_size..tag_start]) { fail :bad_tag(section) }
+  tag = snapshot.slice(tag_start, tag_start + tag_size) else fail :truncated(section)
+  expected = host.tag(snapshot[at - link_size..tag_start])
+
+  // In JavaScript, `==` on a u64 stops at the first half that differs, which a forger could time.
+  if not constant_time_eq(tag, expected.le_bytes()) { fail :bad_tag(section) }
   if snapshot.load_le16(at) != section.code { fail :malformed(section) }
 
   version = snapshot.load_le16(at + 2)

@@ -1,4 +1,7 @@
 // What a program that's built as JavaScript would do with the package.
+
+must terminate
+
 import vcpusnap { HostSecret }
 
 // Returns why a snapshot is refused, or none if it loads.
