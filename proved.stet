@@ -1,6 +1,7 @@
 // Laws that involve several of the package's calls.
 import ./envelope { body_at, end, start, tag_matches, version_at }
-import ./vcpusnap { HostSecret, Section, Vcpu, load, save, upgrade, versions }
+import ./vcpusnap { Control, General, HostSecret, Section, Timer, Vcpu, Vector }
+import ./vcpusnap { load, save, upgrade, versions }
 
 // A vCPU comes back exactly as it was saved.
 pub proof fn reads_back(vcpu: Vcpu, host: HostSecret) { claim load(save(vcpu, host), host) == vcpu }
@@ -21,6 +22,21 @@ pub proof fn upgrade_never_lowers(snapshot: [u8], host: HostSecret) {
       and after.control >= before.control
       and after.vector >= before.vector
       and after.timer >= before.timer
+  }
+}
+
+// An upgrade from version 1 gives each added field the default that its public type declares, which
+// is what a caller gets by leaving that field out.
+pub proof fn upgrade_fills_declared_defaults(snapshot: [u8], host: HostSecret) {
+  claim if load(snapshot, host) returns vcpu {
+    saved_at = versions(snapshot, host)
+    General { registers, rip, rflags, .. } = vcpu.general
+    Control { cr0, cr2, cr3, cr4, cr8, efer, .. } = vcpu.control
+    Timer { tsc, tsc_khz, .. } = vcpu.timer
+    (saved_at.general > 1 or vcpu.general == General { registers, rip, rflags })
+      and (saved_at.control > 1 or vcpu.control == Control { cr0, cr2, cr3, cr4, cr8, efer })
+      and (saved_at.vector > 1 or vcpu.vector == Vector { xmm: vcpu.vector.xmm })
+      and (saved_at.timer > 1 or vcpu.timer == Timer { tsc, tsc_khz })
   }
 }
 
