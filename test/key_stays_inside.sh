@@ -50,6 +50,11 @@ stet add "$package" local/vcpusnap > add.log 2>&1 || fail "$(cat add.log)"
 # The proofs cover the calls in this list. A new one, under any name, could give the key away.
 stet doc local/vcpusnap --quiet | sed -n '/^| deps\//d; s/^| //p' | is_reviewed interface.txt
 
+# That list leaves out a .fakes file, whose functions a caller's tests can use.
+for fakes in deps/local.vcpusnap/*.fakes; do
+  [ ! -e "$fakes" ] || fail "A caller's tests could read the key or forge a tag through $fakes."
+done
+
 compiles '_ = vcpusnap.versions("", host) catch _ { return }' || fail "$(cat check.log)"
 is_rejected not-public '_ = host.revealed_key()'
 is_rejected not-public '_ = host.tag("forged")'
