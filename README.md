@@ -25,6 +25,8 @@ fn main() {
 }
 ```
 
+That's a CPU at power-on, so it leaves out the fields that have [defaults](#versions-and-defaults). For a guest that has run, set every field, since one that you leave out is saved as its default.
+
 | Call | What it does |
 |-|-|
 | `HostSecret(bytes)` | Seals a key, which has to be exactly 16 bytes. |
@@ -72,19 +74,22 @@ A tag is a 64-bit SipHash-2-4 of its section and of the header or tag before it,
 - A saved vCPU loads with identical values, including every bit of its vector registers.
 - `load` and `upgrade` accept exactly the snapshots that are correctly framed, whose four tags match, and whose sections each have a known version and its size. `versions` needs only the framing and the tags.
 - A tag matches only if it's the SipHash-2-4 of the bytes that it covers, under the very key that you gave.
-- Each field that's loaded is the value in the snapshot, or the default above if its section's version lacked it.
+- Each field that's loaded is the value in the snapshot, or the default above if its section's version lacked it. Those are the same defaults that you get by leaving a field out.
 - An upgrade takes each section to its current version and never lowers one, and what it returns loads as the same vCPU as the original does.
 - A refusal names the first fault in the framing or tags, reading from the front. Only if there's none does it name the first section that's too new or doesn't fit its version.
 - The secret affects no byte that `save` or `upgrade` writes but the four tags.
-- Besides those tags, all that `load`, `upgrade` and `versions` tell of the secret is whether a snapshot's tags match. Change the secret and the tags in any way that leaves the same ones matching, and you get the same vCPU, versions or refusal. So a near miss looks like any other wrong tag.
-- No input makes a call panic or run forever, and `save`, `load`, `upgrade` and `versions` don't use the heap.
+- Besides those tags, all that `load`, `upgrade` and `versions` tell of the secret is whether a snapshot's tags match. Change the secret and the tags in any way that leaves the same ones matching, and you get the same vCPU, versions or refusal. So a near miss gets the same refusal as any other wrong tag.
+- No input makes a call panic or run forever.
 
 The proofs stop at what a call returns or fails with. They say nothing of how long it takes, or of copies of the key that stay in memory. And they take SipHash's strength on trust: that a tag doesn't give the key away, and that a guess at one succeeds once in 2^64 tries.
 
-The compiler enforces two more rules. `load` can't change anything, and returns a whole vCPU or none, so a refusal leaves no partial state. And no call can print, log or write a file.
+The package doesn't wipe the key. To have memory zeroed when it's freed, including the bytes that you made the secret from, put `must wipe memory` at the top of your program.
+
+The compiler enforces three more rules. `load` can't change anything, and returns a whole vCPU or none, so a refusal leaves no partial state. No call can print, log or write a file. And `save`, `load`, `upgrade` and `versions` don't use the heap, though that's only checked in this package's own native build, and a JavaScript build does allocate.
 
 ## What's only tested
 - That the key stays inside the package. test/key_stays_inside.sh adds it to a new project, and checks that a caller can't open, print, compare or encode a `HostSecret`, or tag bytes of its own choosing. It also fails if the package offers any function that isn't on a reviewed list. The bytes that you made the secret from are still yours to protect.
 - That altering a snapshot makes a tag fail, for every single flipped bit, for mixed sections and for other secrets. In general that rests on SipHash.
+- That a near miss takes the same path through the code as any other wrong tag, so that a forger has no branch to time. test/wrong_tags_look_alike.sh counts the branches of a JavaScript build, for each wrong bit of a tag or the key. It's skipped without `nodejs`, and nothing checks the machine code.
 - That Stet's SipHash is the standard one, by its published vectors and by snapshots of each version that another implementation wrote.
 - That `WrongSecretSize` holds nothing, and how each failure is worded.
