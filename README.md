@@ -68,7 +68,20 @@ Saving or loading a vCPU takes about 0.7 µs on a recent Xeon, most of it in Sip
 
 Each default is what a processor holds at power-on. A body has its fields in this order, little-endian and with no padding. `xmm` and `ymm_high` have 128-bit items, `pkru`, `mxcsr`, `tsc_khz` and `tsc_aux` have 32 bits, and the rest have 64. The framing is described at the top of envelope.stet.
 
-A tag is a 64-bit SipHash-2-4 of its section and of the header or tag before it, so sections of different snapshots can't be mixed. Tags don't hide anything: whoever can read a snapshot can read the guest's registers. Nor do they say that a snapshot is the latest, or which machine it's from.
+A tag is a 64-bit SipHash-2-4 of its section and of the header or tag before it, so sections of different snapshots can't be mixed. Tags don't hide anything: whoever can read a snapshot can read the guest's registers.
+
+## Limits
+- The processor is x86-64, and a snapshot holds only the fields above. You have to save the rest of its state yourself:
+  - segment selectors and descriptors, apart from the FS and GS bases, and GDTR, IDTR, LDTR and TR
+  - x87, MMX, AVX-512 and AMX registers, and any other XSAVE state that isn't above
+  - debug registers
+  - every MSR that isn't above, such as the MTRRs and those for SYSCALL and SYSENTER
+  - the interrupt controller, pending interrupts and exceptions, and whether the CPU is halted
+- A snapshot isn't tied to a machine or a moment, so a stale one or another machine's loads, and keeping track of that is the operator's job.
+- A snapshot loads only under the secret that saved it, and getting that to another host is the operator's job too.
+- Tags are 64-bit SipHash-2-4, so a forger's guess at one succeeds once in 2^64 tries.
+- Any 16 bytes are a secret, even zeros, since the package can't judge a key's strength.
+- Wiping the key from memory is up to your program: put `must wipe memory` at its top to have memory zeroed when it's freed, including the bytes that you made the secret from.
 
 ## What's proved
 - A saved vCPU loads with identical values, including every bit of its vector registers.
@@ -82,8 +95,6 @@ A tag is a 64-bit SipHash-2-4 of its section and of the header or tag before it,
 - No input makes a call panic or run forever.
 
 The proofs stop at what a call returns or fails with. They say nothing of how long it takes, or of copies of the key that stay in memory. And they take SipHash's strength on trust: that a tag doesn't give the key away, and that a guess at one succeeds once in 2^64 tries.
-
-The package doesn't wipe the key. To have memory zeroed when it's freed, including the bytes that you made the secret from, put `must wipe memory` at the top of your program.
 
 The compiler enforces three more rules. `load` can't change anything, and returns a whole vCPU or none, so a refusal leaves no partial state. No call can print, log or write a file. And `save`, `load`, `upgrade` and `versions` don't use the heap, though that's only checked in this package's own native build, and a JavaScript build does allocate.
 
