@@ -30,6 +30,7 @@ That's a CPU at power-on, so it leaves out the fields that have [defaults](#vers
 | Call | What it does |
 |-|-|
 | `HostSecret(bytes)` | Seals a key, which has to be exactly 16 bytes. |
+| `power_on(id, tsc_khz)` | Returns a `Vcpu` that hasn't run, with that id and frequency. It has `rip` 0xfff0, `rflags` 2, `cr0` 0x60000010, `pat` 0x0007040600070406, `xcr0` 1, `mxcsr` 0x1f80, and zero in all else. |
 | `save(vcpu, host)` | Returns a snapshot at `current_versions`. |
 | `load(snapshot, host)` | Checks every tag, upgrades old sections and returns the `Vcpu`. |
 | `upgrade(snapshot, host)` | Does the same, and returns a current snapshot to keep. |

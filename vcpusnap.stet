@@ -54,6 +54,20 @@ const bodies_size = general.size + control.size + vector.size + timer.size
 // The size in bytes of every snapshot that this version writes.
 pub const snapshot_size = envelope.header_size + 4 * envelope.section_overhead + bodies_size
 
+// Returns a CPU that hasn't run, whose time-stamp counter counts at `tsc_khz`.
+pub fn power_on(id: u32, tsc_khz: u32) -> Vcpu {
+  claim result.id == id and result.timer.tsc_khz == tsc_khz
+  claim never allocates
+
+  Vcpu {
+    id,
+    general: general.power_on,
+    control: control.power_on,
+    vector: vector.power_on,
+    timer: timer.power_on(tsc_khz),
+  }
+}
+
 // Returns a snapshot with each section at its current version.
 pub fn save(vcpu: Vcpu, host: HostSecret) -> [u8; snapshot_size] {
   claim is_genuine(result[..], host) and holds(result[..], vcpu)

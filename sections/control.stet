@@ -29,6 +29,18 @@ pub data Control {
   pkru: u32 = 0,
 }
 
+pub const power_on: Control = Control {
+  cr0: 0x6000_0010,  // Real mode, with paging and caching off.
+  cr2: 0,
+  cr3: 0,
+  cr4: 0,
+  cr8: 0,
+  efer: 0,
+  pat: default_pat,
+  xcr0: default_xcr0,
+  pkru: 0,
+}
+
 data V1 { cr0: u64, cr2: u64, cr3: u64, cr4: u64, cr8: u64, efer: u64 }
 data V2 { cr0: u64, cr2: u64, cr3: u64, cr4: u64, cr8: u64, efer: u64, pat: u64 = default_pat }
 

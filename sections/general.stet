@@ -18,6 +18,15 @@ pub data General {
   kernel_gs_base: u64 = 0,
 }
 
+pub const power_on: General = General {
+  registers: [0; 16],
+  rip: 0xfff0,  // The reset vector.
+  rflags: 2,    // Bit 1 is always set.
+  fs_base: 0,
+  gs_base: 0,
+  kernel_gs_base: 0,
+}
+
 data V1 { registers: [u64; 16], rip: u64, rflags: u64 }
 
 fn V1.upgraded(self) -> General {

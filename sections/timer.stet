@@ -15,6 +15,8 @@ pub data Timer {
   tsc_aux: u32 = 0,
 }
 
+pub fn power_on(tsc_khz: u32) -> Timer { Timer { tsc: 0, tsc_khz, tsc_deadline: 0, tsc_aux: 0 } }
+
 data V1 { tsc: u64, tsc_khz: u32 }
 
 fn V1.upgraded(self) -> Timer { Timer { tsc: @tsc, tsc_khz: @tsc_khz } }

@@ -26,6 +26,12 @@ pub data Vector {
   ymm_high: Bank = [u128.zero; 16],  // The upper halves of the AVX registers.
 }
 
+pub const power_on: Vector = Vector {
+  xmm: [u128.zero; 16],
+  mxcsr: default_mxcsr,
+  ymm_high: [u128.zero; 16],
+}
+
 data V1 { xmm: Bank }
 data V2 { xmm: Bank, mxcsr: u32 = default_mxcsr }
 

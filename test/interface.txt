@@ -11,6 +11,7 @@ pub data Vcpu { id: u32, general: General, control: Control, vector: Vector, tim
 pub data Versions { general: u16, control: u16, vector: u16, timer: u16 }
 pub const current_versions: Versions = Versions {
 pub const snapshot_size = envelope.header_size + 4 * envelope.section_overhead + bodies_size
+pub fn power_on(id: u32, tsc_khz: u32) -> Vcpu
 pub fn save(vcpu: Vcpu, host: HostSecret) -> [u8; snapshot_size]
 pub fn load(snapshot: [u8], host: HostSecret) -> Vcpu fails Refusal
 pub fn upgrade(snapshot: [u8], host: HostSecret) -> [u8; snapshot_size] fails Refusal

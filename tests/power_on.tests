@@ -1,0 +1,50 @@
+// The state of a CPU that hasn't run.
+import u128
+import vcpusnap { Control, General, HostSecret, Timer, Vcpu, Vector, load, power_on, save }
+import ./plain { key }
+
+fn documented(id: u32, tsc_khz: u32) -> Vcpu {
+  Vcpu {
+    id,
+    general: General {
+      registers: [0; 16],
+      rip: 0xfff0,
+      rflags: 2,
+      fs_base: 0,
+      gs_base: 0,
+      kernel_gs_base: 0,
+    },
+    control: Control {
+      cr0: 0x6000_0010,
+      cr2: 0,
+      cr3: 0,
+      cr4: 0,
+      cr8: 0,
+      efer: 0,
+      pat: 0x0007_0406_0007_0406,
+      xcr0: 1,
+      pkru: 0,
+    },
+    vector: Vector { xmm: [u128.zero; 16], mxcsr: 0x1f80, ymm_high: [u128.zero; 16] },
+    timer: Timer { tsc: 0, tsc_khz, tsc_deadline: 0, tsc_aux: 0 },
+  }
+}
+
+expect power_on(3, 2_400_000) == documented(3, 2_400_000)
+expect power_on(4_294_967_295, 0) == documented(4_294_967_295, 0)
+
+test "only the id and the frequency vary" (id: u32, tsc_khz: u32) {
+  expect power_on(id, tsc_khz) == documented(id, tsc_khz)
+}
+
+test "a CPU that hasn't run is saved and loaded like any other" {
+  host = HostSecret(key)
+  snapshot = save(power_on(3, 2_400_000), host)
+  expect snapshot.size == 848
+  expect load(snapshot, host) == power_on(3, 2_400_000)
+}
+
+test "a caller can take the other fields from it" {
+  control = Control { ..power_on(0, 1).control, cr3: 0x1000 }
+  expect (control.cr3, control.cr0, control.xcr0) == (0x1000, 0x6000_0010, 1)
+}
