@@ -67,7 +67,7 @@ Saving or loading a vCPU takes about 0.7 µs on a recent Xeon, most of it in Sip
 | timer | 1 | `tsc`, `tsc_khz` | | 12 |
 | | 2 | `tsc_deadline`, `tsc_aux` | 0 | 24 |
 
-Each default is what a processor holds at power-on. A body has its fields in this order, little-endian and with no padding. `xmm` and `ymm_high` have 128-bit items, `pkru`, `mxcsr`, `tsc_khz` and `tsc_aux` have 32 bits, and the rest have 64. The framing is described at the top of envelope.stet.
+Each default is what `power_on` gives that field. A body has its fields in this order, little-endian and with no padding. `xmm` and `ymm_high` have 128-bit items, `pkru`, `mxcsr`, `tsc_khz` and `tsc_aux` have 32 bits, and the rest have 64. The framing is described at the top of envelope.stet.
 
 A tag is a 64-bit SipHash-2-4 of its section and of the header or tag before it, so sections of different snapshots can't be mixed. Tags don't hide anything: whoever can read a snapshot can read the guest's registers.
 
@@ -88,7 +88,7 @@ A tag is a 64-bit SipHash-2-4 of its section and of the header or tag before it,
 - A saved vCPU loads with identical values, including every bit of its vector registers.
 - `load` and `upgrade` accept exactly the snapshots that are correctly framed, whose four tags match, and whose sections each have a known version and its size. `versions` needs only the framing and the tags.
 - A tag matches only if it's the SipHash-2-4 of the bytes that it covers, under the very key that you gave.
-- Each field that's loaded is the value in the snapshot, or the default above if its section's version lacked it. Those are the same defaults that you get by leaving a field out.
+- Each field that's loaded is the value in the snapshot, or the default above if its section's version lacked it. Each default is what `power_on` gives that field, whatever its id and frequency.
 - An upgrade takes each section to its current version and never lowers one, and what it returns loads as the same vCPU as the original does.
 - A refusal names the first fault in the framing or tags, reading from the front. Only if there's none does it name the first section that's too new or doesn't fit its version.
 - The secret affects no byte that `save` or `upgrade` writes but the four tags.

@@ -1,7 +1,7 @@
 // Laws that involve several of the package's calls.
 import ./envelope { body_at, end, start, tag_matches, version_at }
 import ./vcpusnap { Control, General, HostSecret, Section, Timer, Vcpu, Vector }
-import ./vcpusnap { load, save, upgrade, versions }
+import ./vcpusnap { current_versions, load, power_on, save, upgrade, versions }
 
 // A vCPU comes back exactly as it was saved.
 pub proof fn reads_back(vcpu: Vcpu, host: HostSecret) { claim load(save(vcpu, host), host) == vcpu }
@@ -25,18 +25,44 @@ pub proof fn upgrade_never_lowers(snapshot: [u8], host: HostSecret) {
   }
 }
 
-// An upgrade from version 1 gives each added field the default that its public type declares, which
-// is what a caller gets by leaving that field out.
-pub proof fn upgrade_fills_declared_defaults(snapshot: [u8], host: HostSecret) {
+// An upgrade gives each field that it adds the value that `power_on` does. Each arm names only the
+// fields that its version had, so it covers any that are added later. The last arm of each match
+// fails if an old version has no arm.
+pub proof fn upgrade_fills_power_on_values(snapshot: [u8], host: HostSecret, id: u32, khz: u32) {
+  spec fresh = power_on(id, khz)
+
   claim if load(snapshot, host) returns vcpu {
-    saved_at = versions(snapshot, host)
     General { registers, rip, rflags, .. } = vcpu.general
-    Control { cr0, cr2, cr3, cr4, cr8, efer, .. } = vcpu.control
+    match versions(snapshot, host).general {
+      1 => vcpu.general == General { ..fresh.general, registers, rip, rflags }
+      saved_at => saved_at == current_versions.general
+    }
+  }
+
+  claim if load(snapshot, host) returns vcpu {
+    Control { cr0, cr2, cr3, cr4, cr8, efer, pat, .. } = vcpu.control
+    match versions(snapshot, host).control {
+      1 => vcpu.control == Control { ..fresh.control, cr0, cr2, cr3, cr4, cr8, efer }
+      2 => vcpu.control == Control { ..fresh.control, cr0, cr2, cr3, cr4, cr8, efer, pat }
+      saved_at => saved_at == current_versions.control
+    }
+  }
+
+  claim if load(snapshot, host) returns vcpu {
+    Vector { xmm, mxcsr, .. } = vcpu.vector
+    match versions(snapshot, host).vector {
+      1 => vcpu.vector == Vector { ..fresh.vector, xmm }
+      2 => vcpu.vector == Vector { ..fresh.vector, xmm, mxcsr }
+      saved_at => saved_at == current_versions.vector
+    }
+  }
+
+  claim if load(snapshot, host) returns vcpu {
     Timer { tsc, tsc_khz, .. } = vcpu.timer
-    (saved_at.general > 1 or vcpu.general == General { registers, rip, rflags })
-      and (saved_at.control > 1 or vcpu.control == Control { cr0, cr2, cr3, cr4, cr8, efer })
-      and (saved_at.vector > 1 or vcpu.vector == Vector { xmm: vcpu.vector.xmm })
-      and (saved_at.timer > 1 or vcpu.timer == Timer { tsc, tsc_khz })
+    match versions(snapshot, host).timer {
+      1 => vcpu.timer == Timer { ..fresh.timer, tsc, tsc_khz }
+      saved_at => saved_at == current_versions.timer
+    }
   }
 }
 

@@ -103,7 +103,7 @@ pub fn save(vcpu: Vcpu, host: HostSecret) -> [u8; snapshot_size] {
 }
 
 // Returns the vCPU that a snapshot holds. An older section is upgraded one version at a time, and
-// the fields that it lacked get their defaults. A refusal leaves nothing behind.
+// the fields that it lacked get what `power_on` gives them. A refusal leaves nothing behind.
 pub fn load(snapshot: [u8], host: HostSecret) -> Vcpu fails Refusal {
   claim succeeds == (is_genuine(snapshot, host) and fits(snapshot))
   claim if succeeds { holds(snapshot, result) }

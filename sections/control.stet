@@ -42,14 +42,15 @@ pub const power_on: Control = Control {
 }
 
 data V1 { cr0: u64, cr2: u64, cr3: u64, cr4: u64, cr8: u64, efer: u64 }
-data V2 { cr0: u64, cr2: u64, cr3: u64, cr4: u64, cr8: u64, efer: u64, pat: u64 = default_pat }
+data V2 { cr0: u64, cr2: u64, cr3: u64, cr4: u64, cr8: u64, efer: u64, pat: u64 }
 
 fn V1.upgraded(self) -> V2 {
-  V2 { cr0: @cr0, cr2: @cr2, cr3: @cr3, cr4: @cr4, cr8: @cr8, efer: @efer }
+  V2 { cr0: @cr0, cr2: @cr2, cr3: @cr3, cr4: @cr4, cr8: @cr8, efer: @efer, pat: power_on.pat }
 }
 
 fn V2.upgraded(self) -> Control {
-  Control { cr0: @cr0, cr2: @cr2, cr3: @cr3, cr4: @cr4, cr8: @cr8, efer: @efer, pat: @pat }
+  V2 { cr0, cr2, cr3, cr4, cr8, efer, pat } = self
+  Control { ..power_on, cr0, cr2, cr3, cr4, cr8, efer, pat }
 }
 
 pub fn encode(state: Control) -> [u8; size] {

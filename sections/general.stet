@@ -30,7 +30,7 @@ pub const power_on: General = General {
 data V1 { registers: [u64; 16], rip: u64, rflags: u64 }
 
 fn V1.upgraded(self) -> General {
-  General { registers: @registers, rip: @rip, rflags: @rflags }
+  General { ..power_on, registers: @registers, rip: @rip, rflags: @rflags }
 }
 
 pub fn encode(state: General) -> [u8; size] {

@@ -19,7 +19,7 @@ pub fn power_on(tsc_khz: u32) -> Timer { Timer { tsc: 0, tsc_khz, tsc_deadline: 
 
 data V1 { tsc: u64, tsc_khz: u32 }
 
-fn V1.upgraded(self) -> Timer { Timer { tsc: @tsc, tsc_khz: @tsc_khz } }
+fn V1.upgraded(self) -> Timer { Timer { ..power_on(@tsc_khz), tsc: @tsc } }
 
 pub fn encode(state: Timer) -> [u8; size] {
   claim holds(result[..], version, state)

@@ -33,10 +33,10 @@ pub const power_on: Vector = Vector {
 }
 
 data V1 { xmm: Bank }
-data V2 { xmm: Bank, mxcsr: u32 = default_mxcsr }
+data V2 { xmm: Bank, mxcsr: u32 }
 
-fn V1.upgraded(self) -> V2 { V2 { xmm: @xmm } }
-fn V2.upgraded(self) -> Vector { Vector { xmm: @xmm, mxcsr: @mxcsr } }
+fn V1.upgraded(self) -> V2 { V2 { xmm: @xmm, mxcsr: power_on.mxcsr } }
+fn V2.upgraded(self) -> Vector { Vector { ..power_on, xmm: @xmm, mxcsr: @mxcsr } }
 
 pub fn encode(state: Vector) -> [u8; size] {
   claim holds(result[..], version, state)
