@@ -1,6 +1,7 @@
 # Notes
 
 ## Open questions
+- **Is it enough that the error for a missing field names it only in a copied folder?** The owner asked that it always does. But Stet's errors don't name the fields of any package that `stet add` installed, and I found nothing that a package can do about it. Such a program still doesn't compile, and the error gives the line and the type. README.md says how to get the name.
 - **Should both halves of a vector register have to be given?** Each is std's `U128`, whose `high` and `low` default to 0. So `U128 { low: x }` compiles, and the package takes it as the number that the caller meant. Refusing it would take a register type of our own, in place of the one that SPEC.md suggests.
 
 ## Rules that must always hold

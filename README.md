@@ -13,10 +13,27 @@ fn main() {
   host = HostSecret(io.read("host.key"))
   vcpu = Vcpu {
     id: 0,
-    general: General { registers: [0; 16], rip: 0xfff0, rflags: 2 },
-    control: Control { cr0: 0x6000_0010, cr2: 0, cr3: 0, cr4: 0, cr8: 0, efer: 0 },
-    vector: Vector { xmm: [u128.max_value; 16] },
-    timer: Timer { tsc: 0, tsc_khz: 2_400_000 },
+    general: General {
+      registers: [0; 16],
+      rip: 0xffff_ffff_8100_0000,
+      rflags: 0x246,
+      fs_base: 0x7f00_1234_5740,
+      gs_base: 0xffff_8881_0000_0000,
+      kernel_gs_base: 0x7f00_5555_0000,
+    },
+    control: Control {
+      cr0: 0x8005_0033,
+      cr2: 0,
+      cr3: 0x1_0a2c_4000,
+      cr4: 0x37_06f0,
+      cr8: 0,
+      efer: 0xd01,
+      pat: 0x0407_0506_0007_0106,
+      xcr0: 7,
+      pkru: 0,
+    },
+    vector: Vector { xmm: [u128.max_value; 16], mxcsr: 0x1f80, ymm_high: [u128.zero; 16] },
+    timer: Timer { tsc: 9_000_000, tsc_khz: 2_400_000, tsc_deadline: 11_400_000, tsc_aux: 0 },
   }
 
   snapshot = vcpusnap.save(vcpu, host)  // 848 bytes, to store or send.
@@ -25,7 +42,11 @@ fn main() {
 }
 ```
 
-That's a CPU at power-on, so it leaves out the fields that have [defaults](#versions-and-defaults). For a guest that has run, set every field, since one that you leave out is saved as its default.
+That's a guest that has run, so it gives every field. If you leave one out, or a later version adds one, your program doesn't compile.
+
+Stet's errors don't name the fields of a package that `stet add` installed, so that error gives the line and the type, and `stet doc General` lists a type's fields. To have it name the missing field, copy vcpusnap.stet, envelope.stet, host_secret.stet and sections/ into a folder vcpusnap/ of your project instead. Then add `folder vcpusnap restricted` to your package.stet, which keeps the package's insides private, and write `import vcpusnap`.
+
+For a CPU that hasn't run, call `vcpusnap.power_on(0, 2_400_000)`. You can take the other fields from an existing value, as in `Control { ..vcpusnap.power_on(0, 1).control, cr3: 0x1000 }`. That also takes any field that's added later, so don't build a running guest's state from `power_on`.
 
 | Call | What it does |
 |-|-|
@@ -88,6 +109,7 @@ A tag is a 64-bit SipHash-2-4 of its section and of the header or tag before it,
 - A saved vCPU loads with identical values, including every bit of its vector registers.
 - `load` and `upgrade` accept exactly the snapshots that are correctly framed, whose four tags match, and whose sections each have a known version and its size. `versions` needs only the framing and the tags.
 - A tag matches only if it's the SipHash-2-4 of the bytes that it covers, under the very key that you gave.
+- `power_on` returns the id and frequency that you gave.
 - Each field that's loaded is the value in the snapshot, or the default above if its section's version lacked it. Each default is what `power_on` gives that field, whatever its id and frequency.
 - An upgrade takes each section to its current version and never lowers one, and what it returns loads as the same vCPU as the original does.
 - A refusal names the first fault in the framing or tags, reading from the front. Only if there's none does it name the first section that's too new or doesn't fit its version.
@@ -97,10 +119,12 @@ A tag is a 64-bit SipHash-2-4 of its section and of the header or tag before it,
 
 The proofs stop at what a call returns or fails with. They say nothing of how long it takes, or of copies of the key that stay in memory. And they take SipHash's strength on trust: that a tag doesn't give the key away, and that a guess at one succeeds once in 2^64 tries.
 
-The compiler enforces three more rules. `load` can't change anything, and returns a whole vCPU or none, so a refusal leaves no partial state. No call can print, log or write a file. And `save`, `load`, `upgrade` and `versions` don't use the heap, though that's only checked in this package's own native build, and a JavaScript build does allocate.
+The compiler enforces four more rules. A program has to give every field of a `Vcpu` and its four sections, or take it from another value with `..`. `load` can't change anything, and returns a whole vCPU or none, so a refusal leaves no partial state. No call can print, log or write a file. And `power_on`, `save`, `load`, `upgrade` and `versions` don't use the heap, though that's only checked in this package's own native build, and a JavaScript build does allocate.
 
 ## What's only tested
 - That the key stays inside the package. test/key_stays_inside.sh adds it to a new project, and checks that a caller can't open, print, compare or encode a `HostSecret`, or tag bytes of its own choosing. It also fails if the package offers any function that isn't on a reviewed list. The bytes that you made the secret from are still yours to protect.
+- That no field has a default for a caller to fall back on. test/every_field_is_required.sh leaves out each one in an importing project, and fails if the types have a field that it didn't try.
+- That `power_on` gives `rip`, `rflags`, `cr0` and the other fields of version 1 the values above.
 - That altering a snapshot makes a tag fail, for every single flipped bit, for mixed sections and for other secrets. In general that rests on SipHash.
 - That a near miss takes the same path through the code as any other wrong tag, so that a forger has no branch to time. test/wrong_tags_look_alike.sh counts the branches of a JavaScript build, for each wrong bit of a tag or the key. It's skipped without `nodejs`, and nothing checks the machine code.
 - That Stet's SipHash is the standard one, by its published vectors and by snapshots of each version that another implementation wrote.

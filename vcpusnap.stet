@@ -29,7 +29,8 @@ pub type Section = envelope.Section
 // Why a snapshot was refused. It's safe to log.
 pub type Refusal = envelope.Refusal
 
-// The registers that each section holds.
+// The registers that each section holds. No field has a default, so a program that forgets one
+// doesn't compile.
 pub type General = general.General
 pub type Control = control.Control
 pub type Vector = vector.Vector

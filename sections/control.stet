@@ -7,12 +7,6 @@ pub const size = 68
 const v1_size = 48
 const v2_size = 56
 
-// The memory types that a processor starts with. All zeros would turn the guest's caches off.
-const default_pat: u64 = 0x0007_0406_0007_0406
-
-// Only x87 state is enabled. A processor refuses an XCR0 of 0.
-const default_xcr0: u64 = 1
-
 pub data Control {
   cr0: u64,
   cr2: u64,
@@ -22,11 +16,11 @@ pub data Control {
   efer: u64,
 
   // Added in version 2.
-  pat: u64 = default_pat,
+  pat: u64,
 
   // Added in version 3.
-  xcr0: u64 = default_xcr0,
-  pkru: u32 = 0,
+  xcr0: u64,
+  pkru: u32,
 }
 
 pub const power_on: Control = Control {
@@ -36,8 +30,8 @@ pub const power_on: Control = Control {
   cr4: 0,
   cr8: 0,
   efer: 0,
-  pat: default_pat,
-  xcr0: default_xcr0,
+  pat: 0x0007_0406_0007_0406,  // All zeros would turn the guest's caches off.
+  xcr0: 1,                     // Only x87 state is enabled. A processor refuses an XCR0 of 0.
   pkru: 0,
 }
 

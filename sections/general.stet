@@ -13,9 +13,9 @@ pub data General {
   rflags: u64,
 
   // Added in version 2.
-  fs_base: u64 = 0,
-  gs_base: u64 = 0,
-  kernel_gs_base: u64 = 0,
+  fs_base: u64,
+  gs_base: u64,
+  kernel_gs_base: u64,
 }
 
 pub const power_on: General = General {

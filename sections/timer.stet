@@ -11,8 +11,8 @@ pub data Timer {
   tsc_khz: u32,  // How fast that counts.
 
   // Added in version 2.
-  tsc_deadline: u64 = 0,  // When the local timer fires, or 0 if it isn't armed.
-  tsc_aux: u32 = 0,
+  tsc_deadline: u64,  // When the local timer fires, or 0 if it isn't armed.
+  tsc_aux: u32,
 }
 
 pub fn power_on(tsc_khz: u32) -> Timer { Timer { tsc: 0, tsc_khz, tsc_deadline: 0, tsc_aux: 0 } }

@@ -13,22 +13,21 @@ const bank_size = 256
 // Sixteen registers of 128 bits.
 pub type Bank = [U128; 16]
 
-// Every floating-point exception is masked. With 0, the guest's next inexact result would trap.
-const default_mxcsr: u32 = 0x1f80
-
 pub data Vector {
   xmm: Bank,
 
   // Added in version 2.
-  mxcsr: u32 = default_mxcsr,
+  mxcsr: u32,
 
   // Added in version 3.
-  ymm_high: Bank = [u128.zero; 16],  // The upper halves of the AVX registers.
+  ymm_high: Bank,  // The upper halves of the AVX registers.
 }
 
 pub const power_on: Vector = Vector {
   xmm: [u128.zero; 16],
-  mxcsr: default_mxcsr,
+
+  // Every floating-point exception is masked. With 0, the guest's next inexact result would trap.
+  mxcsr: 0x1f80,
   ymm_high: [u128.zero; 16],
 }
 

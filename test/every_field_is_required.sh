@@ -1,0 +1,72 @@
+#!/bin/sh
+# Checks that a caller can't leave out any field of a vCPU. Only the compiler can say that, so this
+# imports the package into a new project, in both of the ways that README.md gives. It starts in the
+# package's folder.
+set -eu
+
+package=$PWD
+project=$(mktemp -d)
+trap 'rm -rf "$project"' EXIT
+
+fail() {
+  echo "$1" >&2
+  exit 1
+}
+
+# Checks a caller that imports $type from $1, takes one apart into the fields $2, and builds another
+# from the fields $3.
+compiles() {
+  cat > caller.stet <<END
+import $1 { $type }
+
+pub fn rebuilt(state: $type) -> $type {
+  $type { $2 } = state
+  $type { $3 }
+}
+END
+  stet check caller.stet > check.log 2>&1
+}
+
+# Expects a caller that imports $type from $1 and leaves out $field to be told that $2 is missing.
+is_rejected() {
+  others=$(for name in $fields; do [ "$name" = "$field" ] || printf '%s, ' "$name"; done)
+  if compiles "$1" "$others .." "$others"; then
+    fail "A caller can leave out $type.$field, so a value would be saved that it didn't give."
+  fi
+
+  grep -q "^caller.stet:.*error: missing-field: .* is missing $2\." check.log ||
+    fail "Expected the error to say that $2 is missing: $(cat check.log)"
+}
+
+# Takes a type's name, and then all of its fields.
+requires() {
+  type=$1
+  shift
+  fields=$*
+
+  # A pattern has to name every field, even one with a default, so this fails if one is added.
+  all=$(printf '%s, ' "$@")
+  compiles vcpusnap "$all" "$all" ||
+    fail "This script has to list every field of $type: $(cat check.log)"
+
+  for field in $fields; do
+    is_rejected vcpusnap "\`$field\`"
+
+    # The compiler's errors don't name the fields of a package that `stet add` installed.
+    is_rejected local/vcpusnap 'a field that has no default'
+  done
+}
+
+cd "$project"
+head -n 1 "$package/package.stet" > package.stet
+stet add "$package" local/vcpusnap > add.log 2>&1 || fail "$(cat add.log)"
+
+mkdir vcpusnap
+(cd "$package" && cp -R vcpusnap.stet envelope.stet host_secret.stet sections "$project/vcpusnap")
+echo 'folder vcpusnap restricted' >> package.stet
+
+requires Vcpu id general control vector timer
+requires General registers rip rflags fs_base gs_base kernel_gs_base
+requires Control cr0 cr2 cr3 cr4 cr8 efer pat xcr0 pkru
+requires Vector xmm mxcsr ymm_high
+requires Timer tsc tsc_khz tsc_deadline tsc_aux
