@@ -2,7 +2,7 @@
 A Stet package that saves an x86-64 virtual CPU's registers as a snapshot, for a later or newer host to resume. A snapshot has general, control, vector and timer sections. Each has its own schema version, and a tag that's computed under a host secret. An altered section is refused, and an old one is upgraded a version at a time.
 
 ## Using it
-Add it to your program with `stet add PATH/TO/THIS/FOLDER local/vcpusnap`, and make a secret with `(umask 077; head -c 16 /dev/urandom > host.key)`. Hosts that exchange snapshots need the same one. Then add `may read host.key` to the limits in your package.stet, and start from this:
+Add it to your program with `stet add PATH/TO/THIS/FOLDER local/vcpusnap`, and make a secret with `(umask 077; head -c 16 /dev/urandom > host.key)`. Hosts that exchange snapshots need the same one. Then add `may read host.key` to your package.stet, indented below a line that says `limits`, and start from this:
 
 ```stet
 import io
@@ -129,3 +129,4 @@ The compiler enforces four more rules. A program has to give every field of a `V
 - That a near miss takes the same path through the code as any other wrong tag, so that a forger has no branch to time. test/wrong_tags_look_alike.sh counts the branches of a JavaScript build, for each wrong bit of a tag or the key. It's skipped without `nodejs`, and nothing checks the machine code.
 - That Stet's SipHash is the standard one, by its published vectors and by snapshots of each version that another implementation wrote.
 - That `WrongSecretSize` holds nothing, and how each failure is worded.
+- That the example above runs as shown.
