@@ -42,7 +42,7 @@ fn main() {
 }
 ```
 
-That's a guest that has run, so it gives every field. If you leave one out, or a later version adds one, your program doesn't compile.
+That's a guest that has run, so it gives every field. If you leave one out, or a later version adds one, your program doesn't compile. But each vector register is std's `U128`, which takes a half that you leave out as 0, so give both `high` and `low`.
 
 Stet's errors don't name the fields of a package that `stet add` installed, so that error gives the line and the type, and `stet doc General` lists a type's fields. To have it name the missing field, copy vcpusnap.stet, envelope.stet, host_secret.stet and sections/ into a folder vcpusnap/ of your project instead. Then add `folder vcpusnap restricted` to your package.stet, which keeps the package's insides private, and write `import vcpusnap`.
 
