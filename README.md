@@ -7,6 +7,7 @@ Add it to your program with `stet add PATH/TO/THIS/FOLDER local/vcpusnap`, and m
 ```stet
 import io
 import local/vcpusnap { Control, General, HostSecret, Timer, Vcpu, Vector }
+import local/vcpusnap { Segment, SegmentWithoutBase }
 import u128
 
 fn main() {
@@ -20,6 +21,15 @@ fn main() {
       fs_base: 0x7f00_1234_5740,
       gs_base: 0xffff_8881_0000_0000,
       kernel_gs_base: 0x7f00_5555_0000,
+      cs: Segment { selector: 0x10, base: 0, limit: 0xffff_ffff, attributes: 0xa09b },
+      ds: Segment { selector: 0, base: 0, limit: 0, attributes: 0x1_0000 },
+      es: Segment { selector: 0, base: 0, limit: 0, attributes: 0x1_0000 },
+      fs: SegmentWithoutBase { selector: 0, limit: 0, attributes: 0x1_0000 },
+      gs: SegmentWithoutBase { selector: 0, limit: 0, attributes: 0x1_0000 },
+      ss: Segment { selector: 0x18, base: 0, limit: 0xffff_ffff, attributes: 0xc093 },
+      tr: Segment { selector: 0x40, base: 0xffff_fe00_0000_3000, limit: 0x4087, attributes: 0x8b },
+      ldtr: Segment { selector: 0, base: 0, limit: 0, attributes: 0x1_0000 },
+      run_state: :halted,
     },
     control: Control {
       cr0: 0x8005_0033,
@@ -36,7 +46,7 @@ fn main() {
     timer: Timer { tsc: 9_000_000, tsc_khz: 2_400_000, tsc_deadline: 11_400_000, tsc_aux: 0 },
   }
 
-  snapshot = vcpusnap.save(vcpu, host)  // 848 bytes, to store or send.
+  snapshot = vcpusnap.save(vcpu, host)  // 977 bytes, to store or send.
   resumed = vcpusnap.load(snapshot, host)
   Console.print("{resumed == vcpu}")  // true
 }

@@ -32,9 +32,11 @@ pub proof fn upgrade_fills_power_on_values(snapshot: [u8], host: HostSecret, id:
   spec fresh = power_on(id, khz)
 
   claim if load(snapshot, host) returns vcpu {
-    General { registers, rip, rflags, .. } = vcpu.general
+    General { registers, rip, rflags, fs_base, gs_base, kernel_gs_base, .. } = vcpu.general
     match versions(snapshot, host).general {
       1 => vcpu.general == General { ..fresh.general, registers, rip, rflags }
+      2 => vcpu.general
+        == General { ..fresh.general, registers, rip, rflags, fs_base, gs_base, kernel_gs_base }
       saved_at => saved_at == current_versions.general
     }
   }

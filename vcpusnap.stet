@@ -36,6 +36,11 @@ pub type Control = control.Control
 pub type Vector = vector.Vector
 pub type Timer = timer.Timer
 
+// The parts of those registers, which have no defaults either.
+pub type Segment = general.Segment
+pub type SegmentWithoutBase = general.SegmentWithoutBase
+pub type RunState = general.RunState
+
 // The state of one x86-64 virtual CPU. `id` says which of its machine's CPUs it is.
 pub data Vcpu { id: u32, general: General, control: Control, vector: Vector, timer: Timer }
 

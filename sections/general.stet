@@ -2,9 +2,22 @@
 
 import ../envelope { Refusal, Verified }
 
-pub const version = 2
-pub const size = 168
+pub const version = 3
+pub const size = 297
 const v1_size = 144
+const v2_size = 168
+
+// A segment register, with the descriptor that the processor has cached for it.
+pub data Segment { selector: u16, base: u64, limit: u32, attributes: u32 }
+
+// FS or GS, whose base is in `fs_base` or `gs_base`.
+pub data SegmentWithoutBase { selector: u16, limit: u32, attributes: u32 }
+
+pub table RunState    | code: u8 {
+  running             | 0
+  halted              | 1
+  waiting_for_startup | 2
+}
 
 pub data General {
   // In the order that instructions number them: RAX, RCX, RDX, RBX, RSP, RBP, RSI, RDI, R8 to R15.
@@ -16,6 +29,17 @@ pub data General {
   fs_base: u64,
   gs_base: u64,
   kernel_gs_base: u64,
+
+  // Added in version 3.
+  cs: Segment,
+  ds: Segment,
+  es: Segment,
+  fs: SegmentWithoutBase,
+  gs: SegmentWithoutBase,
+  ss: Segment,
+  tr: Segment,
+  ldtr: Segment,
+  run_state: RunState,
 }
 
 pub const power_on: General = General {
@@ -25,12 +49,36 @@ pub const power_on: General = General {
   fs_base: 0,
   gs_base: 0,
   kernel_gs_base: 0,
+  cs: Segment { selector: 0xf000, base: 0xffff_0000, limit: 0xffff, attributes: 0x9b },
+  ds: Segment { selector: 0, base: 0, limit: 0xffff, attributes: 0x93 },
+  es: Segment { selector: 0, base: 0, limit: 0xffff, attributes: 0x93 },
+  fs: SegmentWithoutBase { selector: 0, limit: 0xffff, attributes: 0x93 },
+  gs: SegmentWithoutBase { selector: 0, limit: 0xffff, attributes: 0x93 },
+  ss: Segment { selector: 0, base: 0, limit: 0xffff, attributes: 0x93 },
+  tr: Segment { selector: 0, base: 0, limit: 0xffff, attributes: 0x8b },
+  ldtr: Segment { selector: 0, base: 0, limit: 0xffff, attributes: 0x82 },
+  run_state: :running,
 }
 
 data V1 { registers: [u64; 16], rip: u64, rflags: u64 }
 
-fn V1.upgraded(self) -> General {
-  General { ..power_on, registers: @registers, rip: @rip, rflags: @rflags }
+data V2 {
+  registers: [u64; 16],
+  rip: u64,
+  rflags: u64,
+  fs_base: u64,
+  gs_base: u64,
+  kernel_gs_base: u64,
+}
+
+fn V1.upgraded(self) -> V2 {
+  General { fs_base, gs_base, kernel_gs_base, .. } = power_on
+  V2 { registers: @registers, rip: @rip, rflags: @rflags, fs_base, gs_base, kernel_gs_base }
+}
+
+fn V2.upgraded(self) -> General {
+  V2 { registers, rip, rflags, fs_base, gs_base, kernel_gs_base } = self
+  General { ..power_on, registers, rip, rflags, fs_base, gs_base, kernel_gs_base }
 }
 
 pub fn encode(state: General) -> [u8; size] {
@@ -43,6 +91,15 @@ pub fn encode(state: General) -> [u8; size] {
   body.store_le64(144, state.fs_base)
   body.store_le64(152, state.gs_base)
   body.store_le64(160, state.kernel_gs_base)
+  store_segment(edit body, 168, state.cs)
+  store_segment(edit body, 186, state.ds)
+  store_segment(edit body, 204, state.es)
+  store_without_base(edit body, 222, state.fs)
+  store_without_base(edit body, 232, state.gs)
+  store_segment(edit body, 242, state.ss)
+  store_segment(edit body, 260, state.tr)
+  store_segment(edit body, 278, state.ldtr)
+  body[296] = state.run_state.code
   body
 }
 
@@ -51,8 +108,9 @@ pub fn decode(saved: Verified) -> General fails Refusal {
   claim if succeeds { holds(saved.body, saved.version, result) }
 
   match saved.version {
-    1 if saved.body.size == v1_size => read_v1(saved.body).upgraded()
-    2 if saved.body.size == size => read_v2(saved.body)
+    1 if saved.body.size == v1_size => read_v1(saved.body).upgraded().upgraded()
+    2 if saved.body.size == v2_size => read_v2(saved.body).upgraded()
+    3 if saved.body.size == size => read_v3(saved.body) else fail saved.refusal(version)
     else => fail saved.refusal(version)
   }
 }
@@ -65,10 +123,10 @@ fn read_v1(body: [u8]) -> V1 {
   V1 { registers, rip: body.load_le64(128), rflags: body.load_le64(136) }
 }
 
-fn read_v2(body: [u8]) -> General {
-  require body.size >= size
+fn read_v2(body: [u8]) -> V2 {
+  require body.size >= v2_size
 
-  General {
+  V2 {
     ..read_v1(body).upgraded(),
     fs_base: body.load_le64(144),
     gs_base: body.load_le64(152),
@@ -76,8 +134,74 @@ fn read_v2(body: [u8]) -> General {
   }
 }
 
-// Whether `saved_at` is a known version, and the body has that version's size.
-pub spec fn fits(body: [u8], saved_at: u16) -> Bool { (saved_at, body.size) is (1, 144) | (2, 168) }
+// Returns none if the run state is unknown.
+fn read_v3(body: [u8]) -> General? {
+  require body.size >= size
+
+  General {
+    ..read_v2(body).upgraded(),
+    cs: load_segment(body, 168),
+    ds: load_segment(body, 186),
+    es: load_segment(body, 204),
+    fs: load_without_base(body, 222),
+    gs: load_without_base(body, 232),
+    ss: load_segment(body, 242),
+    tr: load_segment(body, 260),
+    ldtr: load_segment(body, 278),
+    run_state: try run_state_of(body[296]),
+  }
+}
+
+table run_state_of(code: u8) -> RunState? {
+  0    => :running
+  1    => :halted
+  2    => :waiting_for_startup
+  else => none
+}
+
+fn store_segment(edit body: [u8], at: Size, segment: Segment) {
+  require at + 18 <= body.size
+
+  body.store_le16(at, segment.selector)
+  body.store_le64(at + 2, segment.base)
+  body.store_le32(at + 10, segment.limit)
+  body.store_le32(at + 14, segment.attributes)
+}
+
+fn load_segment(body: [u8], at: Size) -> Segment {
+  require at + 18 <= body.size
+
+  Segment {
+    selector: body.load_le16(at),
+    base: body.load_le64(at + 2),
+    limit: body.load_le32(at + 10),
+    attributes: body.load_le32(at + 14),
+  }
+}
+
+fn store_without_base(edit body: [u8], at: Size, segment: SegmentWithoutBase) {
+  require at + 10 <= body.size
+
+  body.store_le16(at, segment.selector)
+  body.store_le32(at + 2, segment.limit)
+  body.store_le32(at + 6, segment.attributes)
+}
+
+fn load_without_base(body: [u8], at: Size) -> SegmentWithoutBase {
+  require at + 10 <= body.size
+
+  SegmentWithoutBase {
+    selector: body.load_le16(at),
+    limit: body.load_le32(at + 2),
+    attributes: body.load_le32(at + 6),
+  }
+}
+
+// Whether `saved_at` is a known version, the body has that version's size, and any run state in it
+// is known.
+pub spec fn fits(body: [u8], saved_at: u16) -> Bool {
+  (saved_at, body.size) is (1, 144) | (2, 168) | (3, 297) and (saved_at < 3 or body[296] <= 2)
+}
 
 // Whether each field of `state` is what the body has for it, or else its documented default.
 pub spec fn holds(body: [u8], saved_at: u16, state: General) -> Bool {
@@ -85,7 +209,60 @@ pub spec fn holds(body: [u8], saved_at: u16, state: General) -> Bool {
     and (every i in 0..16 { state.registers[i] == body.load_le64(8 * i) })
     and state.rip == body.load_le64(128)
     and state.rflags == body.load_le64(136)
-    and state.fs_base == (if saved_at >= 2 { body.load_le64(144) } else { 0 })
-    and state.gs_base == (if saved_at >= 2 { body.load_le64(152) } else { 0 })
-    and state.kernel_gs_base == (if saved_at >= 2 { body.load_le64(160) } else { 0 })
+    and (saved_at < 2 or has_v2_fields(body, state))
+    and (saved_at < 3 or has_v3_fields(body, state))
+    and has_defaults_after(saved_at, state)
+}
+
+// Whether each field that was added after a version holds its documented default.
+pub spec fn has_defaults_after(saved_at: u16, state: General) -> Bool {
+  (saved_at >= 2 or (state.fs_base, state.gs_base, state.kernel_gs_base) == (0, 0, 0))
+    and (saved_at >= 3 or has_v3_defaults(state))
+}
+
+spec fn has_v3_defaults(state: General) -> Bool {
+  state.cs is Segment { selector: 0xf000, base: 0xffff_0000, limit: 0xffff, attributes: 0x9b }
+    and state.ds is Segment { selector: 0, base: 0, limit: 0xffff, attributes: 0x93 }
+    and state.es is Segment { selector: 0, base: 0, limit: 0xffff, attributes: 0x93 }
+    and state.fs is SegmentWithoutBase { selector: 0, limit: 0xffff, attributes: 0x93 }
+    and state.gs is SegmentWithoutBase { selector: 0, limit: 0xffff, attributes: 0x93 }
+    and state.ss is Segment { selector: 0, base: 0, limit: 0xffff, attributes: 0x93 }
+    and state.tr is Segment { selector: 0, base: 0, limit: 0xffff, attributes: 0x8b }
+    and state.ldtr is Segment { selector: 0, base: 0, limit: 0xffff, attributes: 0x82 }
+    and state.run_state is :running
+}
+
+spec fn has_v2_fields(body: [u8], state: General) -> Bool {
+  body.size >= 168
+    and state.fs_base == body.load_le64(144)
+    and state.gs_base == body.load_le64(152)
+    and state.kernel_gs_base == body.load_le64(160)
+}
+
+spec fn has_v3_fields(body: [u8], state: General) -> Bool {
+  body.size >= 297
+    and has_segment(body, 168, state.cs)
+    and has_segment(body, 186, state.ds)
+    and has_segment(body, 204, state.es)
+    and has_without_base(body, 222, state.fs)
+    and has_without_base(body, 232, state.gs)
+    and has_segment(body, 242, state.ss)
+    and has_segment(body, 260, state.tr)
+    and has_segment(body, 278, state.ldtr)
+    and (body[296], state.run_state) is (0, :running) | (1, :halted) | (2, :waiting_for_startup)
+}
+
+spec fn has_segment(body: [u8], at: Int, segment: Segment) -> Bool {
+  0 <= at <= body.size - 18
+    and segment.selector == body.load_le16(at)
+    and segment.base == body.load_le64(at + 2)
+    and segment.limit == body.load_le32(at + 10)
+    and segment.attributes == body.load_le32(at + 14)
+}
+
+spec fn has_without_base(body: [u8], at: Int, segment: SegmentWithoutBase) -> Bool {
+  0 <= at <= body.size - 10
+    and segment.selector == body.load_le16(at)
+    and segment.limit == body.load_le32(at + 2)
+    and segment.attributes == body.load_le32(at + 6)
 }

@@ -7,6 +7,9 @@ pub type General = general.General
 pub type Control = control.Control
 pub type Vector = vector.Vector
 pub type Timer = timer.Timer
+pub type Segment = general.Segment
+pub type SegmentWithoutBase = general.SegmentWithoutBase
+pub type RunState = general.RunState
 pub data Vcpu { id: u32, general: General, control: Control, vector: Vector, timer: Timer }
 pub data Versions { general: u16, control: u16, vector: u16, timer: u16 }
 pub const current_versions: Versions = Versions {
@@ -23,6 +26,9 @@ pub fn HostSecret.new(bytes: [u8]) -> HostSecret fails WrongSecretSize
 pub table Section | code: u16 {
 pub type Refusal =
 Refusal is Shown
+pub data Segment { selector: u16, base: u64, limit: u32, attributes: u32 }
+pub data SegmentWithoutBase { selector: u16, limit: u32, attributes: u32 }
+pub table RunState    | code: u8 {
 pub data General {
 pub data Control {
 pub data Vector {

@@ -2,7 +2,7 @@
 // alone would still pass if `save` and `load` shared a mistake.
 import siphash
 import u128 { U128 }
-import vcpusnap { Control, General, Timer, Vcpu, Vector }
+import vcpusnap { Control, General, Segment, SegmentWithoutBase, Timer, Vcpu, Vector }
 
 pub const key: [u8; 16] = [0, 1, 2, 3, 4, 5, 6, 7, 8, 9, 10, 11, 12, 13, 14, 15]
 
@@ -11,7 +11,7 @@ pub data Part { code: u16, version: u16, body: List<u8> }
 // A version for each section, in the order that they're stored.
 pub type Versions = [u16; 4]
 
-pub const newest: Versions = [2, 3, 3, 2]
+pub const newest: Versions = [3, 3, 3, 2]
 
 // Returns the sections of a vCPU, before they're framed and tagged.
 pub fn parts(vcpu: Vcpu, versions: Versions = newest) -> List<Part> {
@@ -28,6 +28,7 @@ fn additions(vcpu: Vcpu) -> List<List<List<u8>>> {
     [
       words(general.registers) + words([general.rip, general.rflags]),
       words([general.fs_base, general.gs_base, general.kernel_gs_base]),
+      segments_and_run_state(general),
     ],
     [
       words([control.cr0, control.cr2, control.cr3, control.cr4, control.cr8, control.efer]),
@@ -42,11 +43,44 @@ fn additions(vcpu: Vcpu) -> List<List<List<u8>>> {
   ]
 }
 
+fn segments_and_run_state(general: General) -> List<u8> {
+  var out = [general.cs, general.ds, general.es].flat_map(segment_bytes)
+  for segment in [general.fs, general.gs] {
+    out += quarter_word(segment.selector) + half_word(segment.limit) + half_word(segment.attributes)
+  }
+
+  out += [general.ss, general.tr, general.ldtr].flat_map(segment_bytes)
+  out.push(match general.run_state {
+    :running => 0
+    :halted => 1
+    :waiting_for_startup => 2
+  })
+
+  out
+}
+
+fn segment_bytes(segment: Segment) -> List<u8> {
+  Segment { selector, base, limit, attributes } = segment
+  quarter_word(selector) + words([base]) + half_word(limit) + half_word(attributes)
+}
+
 // Returns what should be loaded if `vcpu` was saved at those versions.
 pub fn with_defaults(vcpu: Vcpu, versions: Versions) -> Vcpu {
   var out = vcpu
   if versions[0] < 2 { (out.general.fs_base, out.general.gs_base) = (0, 0) }
   if versions[0] < 2 { out.general.kernel_gs_base = 0 }
+  if versions[0] < 3 {
+    edit general = out.general
+    usual = Segment { selector: 0, base: 0, limit: 0xffff, attributes: 0x93 }
+    (general.ds, general.es, general.ss) = (usual, usual, usual)
+    general.fs = SegmentWithoutBase { selector: 0, limit: 0xffff, attributes: 0x93 }
+    general.gs = general.fs
+    general.cs = Segment { ..usual, selector: 0xf000, base: 0xffff_0000, attributes: 0x9b }
+    general.tr = Segment { ..usual, attributes: 0x8b }
+    general.ldtr = Segment { ..usual, attributes: 0x82 }
+    general.run_state = :running
+  }
+
   if versions[1] < 2 { out.control.pat = 0x0007_0406_0007_0406 }
   if versions[1] < 3 { (out.control.xcr0, out.control.pkru) = (1, 0) }
   if versions[2] < 2 { out.vector.mxcsr = 0x1f80 }
@@ -102,6 +136,15 @@ pub fn sample() -> Vcpu {
       fs_base: 0x7f00_1234_5740,
       gs_base: 0xffff_8881_0000_0000,
       kernel_gs_base: 0x7f00_5555_0000,
+      cs: Segment { selector: 0x10, base: 0, limit: 0xffff_ffff, attributes: 0xa09b },
+      ds: Segment { selector: 0x2b, base: 0x1000, limit: 0xffff_1fff, attributes: 0xc0f3 },
+      es: Segment { selector: 0x3b, base: 0x2000, limit: 0xffff_2fff, attributes: 0xc0f1 },
+      fs: SegmentWithoutBase { selector: 0x53, limit: 0xffff_3fff, attributes: 0x1_c000 },
+      gs: SegmentWithoutBase { selector: 0x63, limit: 0xffff_4fff, attributes: 0x1_4000 },
+      ss: Segment { selector: 0x18, base: 0x5000, limit: 0xffff_5fff, attributes: 0xc093 },
+      tr: Segment { selector: 0x40, base: 0xffff_fe00_0000_3000, limit: 0x4087, attributes: 0x8b },
+      ldtr: Segment { selector: 0x50, base: 0xffff_8800_0000_6000, limit: 0x6f, attributes: 0xe2 },
+      run_state: :halted,
     },
     control: Control {
       cr0: 0x8005_0033,
@@ -124,6 +167,7 @@ pub fn sample() -> Vcpu {
   }
 }
 
+fn quarter_word(value: u16) -> List<u8> { copy value.le_bytes()[..] }
 fn half_word(value: u32) -> List<u8> { copy value.le_bytes()[..] }
 fn words(values: [u64]) -> List<u8> { values.flat_map(value => copy value.le_bytes()[..]) }
 fn wide_words(values: [U128]) -> List<u8> { values.flat_map(value => copy value.le_bytes()[..]) }

@@ -1,6 +1,7 @@
 // The state of a CPU that hasn't run.
 import u128
 import vcpusnap { Control, General, HostSecret, Timer, Vcpu, Vector, load, power_on, save }
+import vcpusnap { Segment, SegmentWithoutBase }
 import ./plain { key }
 
 fn documented(id: u32, tsc_khz: u32) -> Vcpu {
@@ -13,6 +14,15 @@ fn documented(id: u32, tsc_khz: u32) -> Vcpu {
       fs_base: 0,
       gs_base: 0,
       kernel_gs_base: 0,
+      cs: Segment { selector: 0xf000, base: 0xffff_0000, limit: 0xffff, attributes: 0x9b },
+      ds: Segment { selector: 0, base: 0, limit: 0xffff, attributes: 0x93 },
+      es: Segment { selector: 0, base: 0, limit: 0xffff, attributes: 0x93 },
+      fs: SegmentWithoutBase { selector: 0, limit: 0xffff, attributes: 0x93 },
+      gs: SegmentWithoutBase { selector: 0, limit: 0xffff, attributes: 0x93 },
+      ss: Segment { selector: 0, base: 0, limit: 0xffff, attributes: 0x93 },
+      tr: Segment { selector: 0, base: 0, limit: 0xffff, attributes: 0x8b },
+      ldtr: Segment { selector: 0, base: 0, limit: 0xffff, attributes: 0x82 },
+      run_state: :running,
     },
     control: Control {
       cr0: 0x6000_0010,
@@ -40,7 +50,7 @@ test "only the id and the frequency vary" (id: u32, tsc_khz: u32) {
 test "a CPU that hasn't run is saved and loaded like any other" {
   host = HostSecret(key)
   snapshot = save(power_on(3, 2_400_000), host)
-  expect snapshot.size == 848
+  expect snapshot.size == 977
   expect load(snapshot, host) == power_on(3, 2_400_000)
 }
 

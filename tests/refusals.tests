@@ -111,6 +111,12 @@ test "a genuine section that doesn't fit its schema is refused" {
   expect refusal(tagged(3, sections)) == :malformed(section)
 }
 
+test "a genuine section with an unknown run state is refused" {
+  var sections = parts(sample())
+  sections[0].body[296] = u8(each(3..256))
+  expect refusal(tagged(3, sections)) == :malformed(:general)
+}
+
 test "a load that fails at the last tag leaves the caller's vCPU as it was" (running: Vcpu) {
   host = HostSecret(key)
   var snapshot = saved(sample()), vcpu = running
