@@ -7,7 +7,7 @@ Add it to your program with `stet add PATH/TO/THIS/FOLDER local/vcpusnap`, and m
 ```stet
 import io
 import local/vcpusnap { Control, General, HostSecret, Timer, Vcpu, Vector }
-import local/vcpusnap { Segment, SegmentWithoutBase }
+import local/vcpusnap { DescriptorTable, Segment, SegmentWithoutBase }
 import u128
 
 fn main() {
@@ -41,12 +41,20 @@ fn main() {
       pat: 0x0407_0506_0007_0106,
       xcr0: 7,
       pkru: 0,
+      gdtr: DescriptorTable { base: 0xffff_fe00_0000_1000, limit: 0x7f },
+      idtr: DescriptorTable { base: 0xffff_fe00_0000_0000, limit: 0xfff },
+      dr0: 0,
+      dr1: 0,
+      dr2: 0,
+      dr3: 0,
+      dr6: 0xffff_0ff0,
+      dr7: 0x400,
     },
     vector: Vector { xmm: [u128.max_value; 16], mxcsr: 0x1f80, ymm_high: [u128.zero; 16] },
     timer: Timer { tsc: 9_000_000, tsc_khz: 2_400_000, tsc_deadline: 11_400_000, tsc_aux: 0 },
   }
 
-  snapshot = vcpusnap.save(vcpu, host)  // 977 bytes, to store or send.
+  snapshot = vcpusnap.save(vcpu, host)  // 1045 bytes, to store or send.
   resumed = vcpusnap.load(snapshot, host)
   Console.print("{resumed == vcpu}")  // true
 }

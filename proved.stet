@@ -42,10 +42,12 @@ pub proof fn upgrade_fills_power_on_values(snapshot: [u8], host: HostSecret, id:
   }
 
   claim if load(snapshot, host) returns vcpu {
-    Control { cr0, cr2, cr3, cr4, cr8, efer, pat, .. } = vcpu.control
+    Control { cr0, cr2, cr3, cr4, cr8, efer, pat, xcr0, pkru, .. } = vcpu.control
     match versions(snapshot, host).control {
       1 => vcpu.control == Control { ..fresh.control, cr0, cr2, cr3, cr4, cr8, efer }
       2 => vcpu.control == Control { ..fresh.control, cr0, cr2, cr3, cr4, cr8, efer, pat }
+      3 => vcpu.control
+        == Control { ..fresh.control, cr0, cr2, cr3, cr4, cr8, efer, pat, xcr0, pkru }
       saved_at => saved_at == current_versions.control
     }
   }

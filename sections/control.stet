@@ -2,10 +2,14 @@
 
 import ../envelope { Refusal, Verified }
 
-pub const version = 3
-pub const size = 68
+pub const version = 4
+pub const size = 136
 const v1_size = 48
 const v2_size = 56
+const v3_size = 68
+
+// Where the global or the interrupt descriptor table is.
+pub data DescriptorTable { base: u64, limit: u16 }
 
 pub data Control {
   cr0: u64,
@@ -21,6 +25,16 @@ pub data Control {
   // Added in version 3.
   xcr0: u64,
   pkru: u32,
+
+  // Added in version 4.
+  gdtr: DescriptorTable,
+  idtr: DescriptorTable,
+  dr0: u64,
+  dr1: u64,
+  dr2: u64,
+  dr3: u64,
+  dr6: u64,
+  dr7: u64,
 }
 
 pub const power_on: Control = Control {
@@ -33,18 +47,43 @@ pub const power_on: Control = Control {
   pat: 0x0007_0406_0007_0406,  // All zeros would turn the guest's caches off.
   xcr0: 1,                     // Only x87 state is enabled. A processor refuses an XCR0 of 0.
   pkru: 0,
+  gdtr: DescriptorTable { base: 0, limit: 0xffff },
+  idtr: DescriptorTable { base: 0, limit: 0xffff },
+  dr0: 0,
+  dr1: 0,
+  dr2: 0,
+  dr3: 0,
+  dr6: 0xffff_0ff0,
+  dr7: 0x400,
 }
 
 data V1 { cr0: u64, cr2: u64, cr3: u64, cr4: u64, cr8: u64, efer: u64 }
 data V2 { cr0: u64, cr2: u64, cr3: u64, cr4: u64, cr8: u64, efer: u64, pat: u64 }
 
+data V3 {
+  cr0: u64,
+  cr2: u64,
+  cr3: u64,
+  cr4: u64,
+  cr8: u64,
+  efer: u64,
+  pat: u64,
+  xcr0: u64,
+  pkru: u32,
+}
+
 fn V1.upgraded(self) -> V2 {
   V2 { cr0: @cr0, cr2: @cr2, cr3: @cr3, cr4: @cr4, cr8: @cr8, efer: @efer, pat: power_on.pat }
 }
 
-fn V2.upgraded(self) -> Control {
+fn V2.upgraded(self) -> V3 {
   V2 { cr0, cr2, cr3, cr4, cr8, efer, pat } = self
-  Control { ..power_on, cr0, cr2, cr3, cr4, cr8, efer, pat }
+  V3 { cr0, cr2, cr3, cr4, cr8, efer, pat, xcr0: power_on.xcr0, pkru: power_on.pkru }
+}
+
+fn V3.upgraded(self) -> Control {
+  V3 { cr0, cr2, cr3, cr4, cr8, efer, pat, xcr0, pkru } = self
+  Control { ..power_on, cr0, cr2, cr3, cr4, cr8, efer, pat, xcr0, pkru }
 }
 
 pub fn encode(state: Control) -> [u8; size] {
@@ -60,6 +99,16 @@ pub fn encode(state: Control) -> [u8; size] {
   body.store_le64(48, state.pat)
   body.store_le64(56, state.xcr0)
   body.store_le32(64, state.pkru)
+  body.store_le64(68, state.gdtr.base)
+  body.store_le16(76, state.gdtr.limit)
+  body.store_le64(78, state.idtr.base)
+  body.store_le16(86, state.idtr.limit)
+  body.store_le64(88, state.dr0)
+  body.store_le64(96, state.dr1)
+  body.store_le64(104, state.dr2)
+  body.store_le64(112, state.dr3)
+  body.store_le64(120, state.dr6)
+  body.store_le64(128, state.dr7)
   body
 }
 
@@ -68,9 +117,10 @@ pub fn decode(saved: Verified) -> Control fails Refusal {
   claim if succeeds { holds(saved.body, saved.version, result) }
 
   match saved.version {
-    1 if saved.body.size == v1_size => read_v1(saved.body).upgraded().upgraded()
-    2 if saved.body.size == v2_size => read_v2(saved.body).upgraded()
-    3 if saved.body.size == size => read_v3(saved.body)
+    1 if saved.body.size == v1_size => read_v1(saved.body).upgraded().upgraded().upgraded()
+    2 if saved.body.size == v2_size => read_v2(saved.body).upgraded().upgraded()
+    3 if saved.body.size == v3_size => read_v3(saved.body).upgraded()
+    4 if saved.body.size == size => read_v4(saved.body)
     else => fail saved.refusal(version)
   }
 }
@@ -94,15 +144,31 @@ fn read_v2(body: [u8]) -> V2 {
   V2 { ..read_v1(body).upgraded(), pat: body.load_le64(48) }
 }
 
-fn read_v3(body: [u8]) -> Control {
+fn read_v3(body: [u8]) -> V3 {
+  require body.size >= v3_size
+
+  V3 { ..read_v2(body).upgraded(), xcr0: body.load_le64(56), pkru: body.load_le32(64) }
+}
+
+fn read_v4(body: [u8]) -> Control {
   require body.size >= size
 
-  Control { ..read_v2(body).upgraded(), xcr0: body.load_le64(56), pkru: body.load_le32(64) }
+  Control {
+    ..read_v3(body).upgraded(),
+    gdtr: DescriptorTable { base: body.load_le64(68), limit: body.load_le16(76) },
+    idtr: DescriptorTable { base: body.load_le64(78), limit: body.load_le16(86) },
+    dr0: body.load_le64(88),
+    dr1: body.load_le64(96),
+    dr2: body.load_le64(104),
+    dr3: body.load_le64(112),
+    dr6: body.load_le64(120),
+    dr7: body.load_le64(128),
+  }
 }
 
 // Whether `saved_at` is a known version, and the body has that version's size.
 pub spec fn fits(body: [u8], saved_at: u16) -> Bool {
-  (saved_at, body.size) is (1, 48) | (2, 56) | (3, 68)
+  (saved_at, body.size) is (1, 48) | (2, 56) | (3, 68) | (4, 136)
 }
 
 // Whether each field of `state` is what the body has for it, or else its documented default.
@@ -114,7 +180,44 @@ pub spec fn holds(body: [u8], saved_at: u16, state: Control) -> Bool {
     and state.cr4 == body.load_le64(24)
     and state.cr8 == body.load_le64(32)
     and state.efer == body.load_le64(40)
-    and state.pat == (if saved_at >= 2 { body.load_le64(48) } else { 0x0007_0406_0007_0406 })
-    and state.xcr0 == (if saved_at >= 3 { body.load_le64(56) } else { 1 })
-    and state.pkru == (if saved_at >= 3 { body.load_le32(64) } else { 0 })
+    and (saved_at < 2 or has_v2_fields(body, state))
+    and (saved_at < 3 or has_v3_fields(body, state))
+    and (saved_at < 4 or has_v4_fields(body, state))
+    and has_defaults_after(saved_at, state)
+}
+
+// Whether each field that was added after a version holds its documented default.
+pub spec fn has_defaults_after(saved_at: u16, state: Control) -> Bool {
+  (saved_at >= 2 or state.pat == 0x0007_0406_0007_0406)
+    and (saved_at >= 3 or (state.xcr0, state.pkru) == (1, 0))
+    and (saved_at >= 4 or has_v4_defaults(state))
+}
+
+spec fn has_v4_defaults(state: Control) -> Bool {
+  state.gdtr is DescriptorTable { base: 0, limit: 0xffff }
+    and state.idtr is DescriptorTable { base: 0, limit: 0xffff }
+    and (state.dr0, state.dr1, state.dr2, state.dr3) == (0, 0, 0, 0)
+    and (state.dr6, state.dr7) == (0xffff_0ff0, 0x400)
+}
+
+spec fn has_v2_fields(body: [u8], state: Control) -> Bool {
+  body.size >= 56 and state.pat == body.load_le64(48)
+}
+
+spec fn has_v3_fields(body: [u8], state: Control) -> Bool {
+  body.size >= 68 and state.xcr0 == body.load_le64(56) and state.pkru == body.load_le32(64)
+}
+
+spec fn has_v4_fields(body: [u8], state: Control) -> Bool {
+  body.size >= 136
+    and state.gdtr.base == body.load_le64(68)
+    and state.gdtr.limit == body.load_le16(76)
+    and state.idtr.base == body.load_le64(78)
+    and state.idtr.limit == body.load_le16(86)
+    and state.dr0 == body.load_le64(88)
+    and state.dr1 == body.load_le64(96)
+    and state.dr2 == body.load_le64(104)
+    and state.dr3 == body.load_le64(112)
+    and state.dr6 == body.load_le64(120)
+    and state.dr7 == body.load_le64(128)
 }

@@ -10,6 +10,7 @@ pub type Timer = timer.Timer
 pub type Segment = general.Segment
 pub type SegmentWithoutBase = general.SegmentWithoutBase
 pub type RunState = general.RunState
+pub type DescriptorTable = control.DescriptorTable
 pub data Vcpu { id: u32, general: General, control: Control, vector: Vector, timer: Timer }
 pub data Versions { general: u16, control: u16, vector: u16, timer: u16 }
 pub const current_versions: Versions = Versions {
@@ -30,6 +31,7 @@ pub data Segment { selector: u16, base: u64, limit: u32, attributes: u32 }
 pub data SegmentWithoutBase { selector: u16, limit: u32, attributes: u32 }
 pub table RunState    | code: u8 {
 pub data General {
+pub data DescriptorTable { base: u64, limit: u16 }
 pub data Control {
 pub data Vector {
 pub data Timer {

@@ -2,7 +2,8 @@
 // alone would still pass if `save` and `load` shared a mistake.
 import siphash
 import u128 { U128 }
-import vcpusnap { Control, General, Segment, SegmentWithoutBase, Timer, Vcpu, Vector }
+import vcpusnap { Control, General, Timer, Vcpu, Vector }
+import vcpusnap { DescriptorTable, Segment, SegmentWithoutBase }
 
 pub const key: [u8; 16] = [0, 1, 2, 3, 4, 5, 6, 7, 8, 9, 10, 11, 12, 13, 14, 15]
 
@@ -11,7 +12,7 @@ pub data Part { code: u16, version: u16, body: List<u8> }
 // A version for each section, in the order that they're stored.
 pub type Versions = [u16; 4]
 
-pub const newest: Versions = [3, 3, 3, 2]
+pub const newest: Versions = [3, 4, 3, 2]
 
 // Returns the sections of a vCPU, before they're framed and tagged.
 pub fn parts(vcpu: Vcpu, versions: Versions = newest) -> List<Part> {
@@ -34,6 +35,10 @@ fn additions(vcpu: Vcpu) -> List<List<List<u8>>> {
       words([control.cr0, control.cr2, control.cr3, control.cr4, control.cr8, control.efer]),
       words([control.pat]),
       words([control.xcr0]) + half_word(control.pkru),
+      concat([
+        [control.gdtr, control.idtr].flat_map(it => words([it.base]) + quarter_word(it.limit)),
+        words([control.dr0, control.dr1, control.dr2, control.dr3, control.dr6, control.dr7]),
+      ]),
     ],
     [wide_words(vector.xmm), half_word(vector.mxcsr), wide_words(vector.ymm_high)],
     [
@@ -83,6 +88,14 @@ pub fn with_defaults(vcpu: Vcpu, versions: Versions) -> Vcpu {
 
   if versions[1] < 2 { out.control.pat = 0x0007_0406_0007_0406 }
   if versions[1] < 3 { (out.control.xcr0, out.control.pkru) = (1, 0) }
+  if versions[1] < 4 {
+    edit control = out.control
+    control.gdtr = DescriptorTable { base: 0, limit: 0xffff }
+    control.idtr = control.gdtr
+    (control.dr0, control.dr1, control.dr2, control.dr3) = (0, 0, 0, 0)
+    (control.dr6, control.dr7) = (0xffff_0ff0, 0x400)
+  }
+
   if versions[2] < 2 { out.vector.mxcsr = 0x1f80 }
   if versions[2] < 3 { out.vector.ymm_high = [u128.zero; 16] }
   if versions[3] < 2 { (out.timer.tsc_deadline, out.timer.tsc_aux) = (0, 0) }
@@ -156,6 +169,14 @@ pub fn sample() -> Vcpu {
       pat: 0x0407_0506_0007_0106,
       xcr0: 0x207,
       pkru: 0x5555_5554,
+      gdtr: DescriptorTable { base: 0xffff_fe00_0000_1000, limit: 0x7f },
+      idtr: DescriptorTable { base: 0xffff_fe00_0000_0000, limit: 0xfff },
+      dr0: 0xffff_ffff_8100_0d00,
+      dr1: 0xffff_ffff_8100_0d10,
+      dr2: 0xffff_ffff_8100_0d20,
+      dr3: 0xffff_ffff_8100_0d30,
+      dr6: 0xffff_0ff1,
+      dr7: 0x401,
     },
     vector: Vector { xmm, mxcsr: 0x9fc0, ymm_high },
     timer: Timer {

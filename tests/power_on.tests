@@ -1,7 +1,7 @@
 // The state of a CPU that hasn't run.
 import u128
 import vcpusnap { Control, General, HostSecret, Timer, Vcpu, Vector, load, power_on, save }
-import vcpusnap { Segment, SegmentWithoutBase }
+import vcpusnap { DescriptorTable, Segment, SegmentWithoutBase }
 import ./plain { key }
 
 fn documented(id: u32, tsc_khz: u32) -> Vcpu {
@@ -34,6 +34,14 @@ fn documented(id: u32, tsc_khz: u32) -> Vcpu {
       pat: 0x0007_0406_0007_0406,
       xcr0: 1,
       pkru: 0,
+      gdtr: DescriptorTable { base: 0, limit: 0xffff },
+      idtr: DescriptorTable { base: 0, limit: 0xffff },
+      dr0: 0,
+      dr1: 0,
+      dr2: 0,
+      dr3: 0,
+      dr6: 0xffff_0ff0,
+      dr7: 0x400,
     },
     vector: Vector { xmm: [u128.zero; 16], mxcsr: 0x1f80, ymm_high: [u128.zero; 16] },
     timer: Timer { tsc: 0, tsc_khz, tsc_deadline: 0, tsc_aux: 0 },
@@ -50,7 +58,7 @@ test "only the id and the frequency vary" (id: u32, tsc_khz: u32) {
 test "a CPU that hasn't run is saved and loaded like any other" {
   host = HostSecret(key)
   snapshot = save(power_on(3, 2_400_000), host)
-  expect snapshot.size == 977
+  expect snapshot.size == 1045
   expect load(snapshot, host) == power_on(3, 2_400_000)
 }
 
