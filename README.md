@@ -7,7 +7,7 @@ Add it to your program with `stet add PATH/TO/THIS/FOLDER local/vcpusnap`, and m
 ```stet
 import io
 import local/vcpusnap { Control, General, HostSecret, Timer, Vcpu, Vector }
-import local/vcpusnap { DescriptorTable, Segment, SegmentWithoutBase }
+import local/vcpusnap { DescriptorTable, Segment, SegmentWithoutBase, X87, X87Register }
 import u128
 
 fn main() {
@@ -50,11 +50,24 @@ fn main() {
       dr6: 0xffff_0ff0,
       dr7: 0x400,
     },
-    vector: Vector { xmm: [u128.max_value; 16], mxcsr: 0x1f80, ymm_high: [u128.zero; 16] },
+    vector: Vector {
+      xmm: [u128.max_value; 16],
+      mxcsr: 0x1f80,
+      ymm_high: [u128.zero; 16],
+      x87: X87 {
+        st: [X87Register { sign_and_exponent: 0, significand: 0 }; 8],
+        control_word: 0x037f,
+        status_word: 0,
+        last_opcode: 0,
+        abridged_tag: 0,
+        instruction_pointer: 0,
+        data_pointer: 0,
+      },
+    },
     timer: Timer { tsc: 9_000_000, tsc_khz: 2_400_000, tsc_deadline: 11_400_000, tsc_aux: 0 },
   }
 
-  snapshot = vcpusnap.save(vcpu, host)  // 1045 bytes, to store or send.
+  snapshot = vcpusnap.save(vcpu, host)  // 1148 bytes, to store or send.
   resumed = vcpusnap.load(snapshot, host)
   Console.print("{resumed == vcpu}")  // true
 }

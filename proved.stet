@@ -53,10 +53,11 @@ pub proof fn upgrade_fills_power_on_values(snapshot: [u8], host: HostSecret, id:
   }
 
   claim if load(snapshot, host) returns vcpu {
-    Vector { xmm, mxcsr, .. } = vcpu.vector
+    Vector { xmm, mxcsr, ymm_high, .. } = vcpu.vector
     match versions(snapshot, host).vector {
       1 => vcpu.vector == Vector { ..fresh.vector, xmm }
       2 => vcpu.vector == Vector { ..fresh.vector, xmm, mxcsr }
+      3 => vcpu.vector == Vector { ..fresh.vector, xmm, mxcsr, ymm_high }
       saved_at => saved_at == current_versions.vector
     }
   }

@@ -41,6 +41,8 @@ pub type Segment = general.Segment
 pub type SegmentWithoutBase = general.SegmentWithoutBase
 pub type RunState = general.RunState
 pub type DescriptorTable = control.DescriptorTable
+pub type X87 = vector.X87
+pub type X87Register = vector.X87Register
 
 // The state of one x86-64 virtual CPU. `id` says which of its machine's CPUs it is.
 pub data Vcpu { id: u32, general: General, control: Control, vector: Vector, timer: Timer }

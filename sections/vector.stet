@@ -3,15 +3,29 @@
 import u128 { U128 }
 import ../envelope { Refusal, Verified }
 
-pub const version = 3
-pub const size = 516
+pub const version = 4
+pub const size = 619
 const v1_size = 256
 const v2_size = 260
+const v3_size = 516
 
 const bank_size = 256
 
 // Sixteen registers of 128 bits.
 pub type Bank = [U128; 16]
+
+// An 80-bit register, as its top 16 bits and its low 64.
+pub data X87Register { sign_and_exponent: u16, significand: u64 }
+
+pub data X87 {
+  st: [X87Register; 8],  // ST0 to ST7.
+  control_word: u16,
+  status_word: u16,
+  last_opcode: u16,
+  abridged_tag: u8,
+  instruction_pointer: u64,
+  data_pointer: u64,
+}
 
 pub data Vector {
   xmm: Bank,
@@ -21,6 +35,9 @@ pub data Vector {
 
   // Added in version 3.
   ymm_high: Bank,  // The upper halves of the AVX registers.
+
+  // Added in version 4.
+  x87: X87,
 }
 
 pub const power_on: Vector = Vector {
@@ -29,13 +46,27 @@ pub const power_on: Vector = Vector {
   // Every floating-point exception is masked. With 0, the guest's next inexact result would trap.
   mxcsr: 0x1f80,
   ymm_high: [u128.zero; 16],
+  x87: X87 {
+    st: [X87Register { sign_and_exponent: 0, significand: 0 }; 8],
+    control_word: 0x037f,
+    status_word: 0,
+    last_opcode: 0,
+    abridged_tag: 0,
+    instruction_pointer: 0,
+    data_pointer: 0,
+  },
 }
 
 data V1 { xmm: Bank }
 data V2 { xmm: Bank, mxcsr: u32 }
+data V3 { xmm: Bank, mxcsr: u32, ymm_high: Bank }
 
 fn V1.upgraded(self) -> V2 { V2 { xmm: @xmm, mxcsr: power_on.mxcsr } }
-fn V2.upgraded(self) -> Vector { Vector { ..power_on, xmm: @xmm, mxcsr: @mxcsr } }
+fn V2.upgraded(self) -> V3 { V3 { xmm: @xmm, mxcsr: @mxcsr, ymm_high: power_on.ymm_high } }
+
+fn V3.upgraded(self) -> Vector {
+  Vector { ..power_on, xmm: @xmm, mxcsr: @mxcsr, ymm_high: @ymm_high }
+}
 
 pub fn encode(state: Vector) -> [u8; size] {
   claim holds(result[..], version, state)
@@ -44,6 +75,7 @@ pub fn encode(state: Vector) -> [u8; size] {
   store_bank(edit body, 0, state.xmm)
   body.store_le32(256, state.mxcsr)
   store_bank(edit body, 260, state.ymm_high)
+  store_x87(edit body, state.x87)
   body
 }
 
@@ -52,9 +84,10 @@ pub fn decode(saved: Verified) -> Vector fails Refusal {
   claim if succeeds { holds(saved.body, saved.version, result) }
 
   match saved.version {
-    1 if saved.body.size == v1_size => read_v1(saved.body).upgraded().upgraded()
-    2 if saved.body.size == v2_size => read_v2(saved.body).upgraded()
-    3 if saved.body.size == size => read_v3(saved.body)
+    1 if saved.body.size == v1_size => read_v1(saved.body).upgraded().upgraded().upgraded()
+    2 if saved.body.size == v2_size => read_v2(saved.body).upgraded().upgraded()
+    3 if saved.body.size == v3_size => read_v3(saved.body).upgraded()
+    4 if saved.body.size == size => read_v4(saved.body)
     else => fail saved.refusal(version)
   }
 }
@@ -71,10 +104,16 @@ fn read_v2(body: [u8]) -> V2 {
   V2 { ..read_v1(body).upgraded(), mxcsr: body.load_le32(256) }
 }
 
-fn read_v3(body: [u8]) -> Vector {
+fn read_v3(body: [u8]) -> V3 {
+  require body.size >= v3_size
+
+  V3 { ..read_v2(body).upgraded(), ymm_high: load_bank(body, 260) }
+}
+
+fn read_v4(body: [u8]) -> Vector {
   require body.size >= size
 
-  Vector { ..read_v2(body).upgraded(), ymm_high: load_bank(body, 260) }
+  Vector { ..read_v3(body).upgraded(), x87: load_x87(body) }
 }
 
 fn store_bank(edit body: [u8], at: Size, bank: Bank) {
@@ -97,21 +136,84 @@ fn load_bank(body: [u8], at: Size) -> Bank {
   bank
 }
 
+fn store_x87(edit body: [u8], x87: X87) {
+  require body.size >= size
+
+  for i in 0..8 {
+    body.store_le64(516 + 10 * i, x87.st[i].significand)
+    body.store_le16(524 + 10 * i, x87.st[i].sign_and_exponent)
+  }
+
+  body.store_le16(596, x87.control_word)
+  body.store_le16(598, x87.status_word)
+  body.store_le16(600, x87.last_opcode)
+  body[602] = x87.abridged_tag
+  body.store_le64(603, x87.instruction_pointer)
+  body.store_le64(611, x87.data_pointer)
+}
+
+fn load_x87(body: [u8]) -> X87 {
+  require body.size >= size
+
+  var st = power_on.x87.st
+  for i in 0..8 {
+    st[i] = X87Register {
+      significand: body.load_le64(516 + 10 * i),
+      sign_and_exponent: body.load_le16(524 + 10 * i),
+    }
+  }
+
+  X87 {
+    st,
+    control_word: body.load_le16(596),
+    status_word: body.load_le16(598),
+    last_opcode: body.load_le16(600),
+    abridged_tag: body[602],
+    instruction_pointer: body.load_le64(603),
+    data_pointer: body.load_le64(611),
+  }
+}
+
 // Whether `saved_at` is a known version, and the body has that version's size.
 pub spec fn fits(body: [u8], saved_at: u16) -> Bool {
-  (saved_at, body.size) is (1, 256) | (2, 260) | (3, 516)
+  (saved_at, body.size) is (1, 256) | (2, 260) | (3, 516) | (4, 619)
 }
 
 // Whether each field of `state` is what the body has for it, or else its documented default.
 pub spec fn holds(body: [u8], saved_at: u16, state: Vector) -> Bool {
   fits(body, saved_at)
     and has_bank(body, 0, state.xmm)
-    and state.mxcsr == (if saved_at >= 2 { body.load_le32(256) } else { 0x1f80 })
-    and (if saved_at >= 3 {
-      has_bank(body, 260, state.ymm_high)
-    } else {
-      state.ymm_high == [u128.zero; 16]
+    and (saved_at < 2 or state.mxcsr == body.load_le32(256))
+    and (saved_at < 3 or has_bank(body, 260, state.ymm_high))
+    and (saved_at < 4 or has_x87(body, state.x87))
+    and has_defaults_after(saved_at, state)
+}
+
+// Whether each field that was added after a version holds its documented default.
+pub spec fn has_defaults_after(saved_at: u16, state: Vector) -> Bool {
+  (saved_at >= 2 or state.mxcsr == 0x1f80)
+    and (saved_at >= 3 or state.ymm_high == [u128.zero; 16])
+    and (saved_at >= 4 or is_default_x87(state.x87))
+}
+
+spec fn is_default_x87(x87: X87) -> Bool {
+  x87.st == [X87Register { sign_and_exponent: 0, significand: 0 }; 8]
+    and (x87.control_word, x87.status_word, x87.last_opcode) == (0x037f, 0, 0)
+    and (x87.abridged_tag, x87.instruction_pointer, x87.data_pointer) == (0, 0, 0)
+}
+
+spec fn has_x87(body: [u8], x87: X87) -> Bool {
+  body.size >= 619
+    and (every i in 0..8 {
+      x87.st[i].significand == body.load_le64(516 + 10 * i)
+        and x87.st[i].sign_and_exponent == body.load_le16(524 + 10 * i)
     })
+    and x87.control_word == body.load_le16(596)
+    and x87.status_word == body.load_le16(598)
+    and x87.last_opcode == body.load_le16(600)
+    and x87.abridged_tag == body[602]
+    and x87.instruction_pointer == body.load_le64(603)
+    and x87.data_pointer == body.load_le64(611)
 }
 
 spec fn has_bank(body: [u8], at: Int, bank: Bank) -> Bool {

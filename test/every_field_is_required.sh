@@ -69,8 +69,10 @@ requires Vcpu id general control vector timer
 requires General registers rip rflags fs_base gs_base kernel_gs_base \
   cs ds es fs gs ss tr ldtr run_state
 requires Control cr0 cr2 cr3 cr4 cr8 efer pat xcr0 pkru gdtr idtr dr0 dr1 dr2 dr3 dr6 dr7
-requires Vector xmm mxcsr ymm_high
+requires Vector xmm mxcsr ymm_high x87
 requires Timer tsc tsc_khz tsc_deadline tsc_aux
 requires Segment selector base limit attributes
 requires SegmentWithoutBase selector limit attributes
 requires DescriptorTable base limit
+requires X87 st control_word status_word last_opcode abridged_tag instruction_pointer data_pointer
+requires X87Register sign_and_exponent significand

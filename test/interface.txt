@@ -11,6 +11,8 @@ pub type Segment = general.Segment
 pub type SegmentWithoutBase = general.SegmentWithoutBase
 pub type RunState = general.RunState
 pub type DescriptorTable = control.DescriptorTable
+pub type X87 = vector.X87
+pub type X87Register = vector.X87Register
 pub data Vcpu { id: u32, general: General, control: Control, vector: Vector, timer: Timer }
 pub data Versions { general: u16, control: u16, vector: u16, timer: u16 }
 pub const current_versions: Versions = Versions {
@@ -33,5 +35,7 @@ pub table RunState    | code: u8 {
 pub data General {
 pub data DescriptorTable { base: u64, limit: u16 }
 pub data Control {
+pub data X87Register { sign_and_exponent: u16, significand: u64 }
+pub data X87 {
 pub data Vector {
 pub data Timer {

@@ -3,7 +3,7 @@
 import siphash
 import u128 { U128 }
 import vcpusnap { Control, General, Timer, Vcpu, Vector }
-import vcpusnap { DescriptorTable, Segment, SegmentWithoutBase }
+import vcpusnap { DescriptorTable, Segment, SegmentWithoutBase, X87, X87Register }
 
 pub const key: [u8; 16] = [0, 1, 2, 3, 4, 5, 6, 7, 8, 9, 10, 11, 12, 13, 14, 15]
 
@@ -12,7 +12,7 @@ pub data Part { code: u16, version: u16, body: List<u8> }
 // A version for each section, in the order that they're stored.
 pub type Versions = [u16; 4]
 
-pub const newest: Versions = [3, 4, 3, 2]
+pub const newest: Versions = [3, 4, 4, 2]
 
 // Returns the sections of a vCPU, before they're framed and tagged.
 pub fn parts(vcpu: Vcpu, versions: Versions = newest) -> List<Part> {
@@ -40,7 +40,12 @@ fn additions(vcpu: Vcpu) -> List<List<List<u8>>> {
         words([control.dr0, control.dr1, control.dr2, control.dr3, control.dr6, control.dr7]),
       ]),
     ],
-    [wide_words(vector.xmm), half_word(vector.mxcsr), wide_words(vector.ymm_high)],
+    [
+      wide_words(vector.xmm),
+      half_word(vector.mxcsr),
+      wide_words(vector.ymm_high),
+      x87_bytes(vector.x87),
+    ],
     [
       words([timer.tsc]) + half_word(timer.tsc_khz),
       words([timer.tsc_deadline]) + half_word(timer.tsc_aux),
@@ -67,6 +72,15 @@ fn segments_and_run_state(general: General) -> List<u8> {
 fn segment_bytes(segment: Segment) -> List<u8> {
   Segment { selector, base, limit, attributes } = segment
   quarter_word(selector) + words([base]) + half_word(limit) + half_word(attributes)
+}
+
+fn x87_bytes(x87: X87) -> List<u8> {
+  concat([
+    x87.st.flat_map(st => words([st.significand]) + quarter_word(st.sign_and_exponent)),
+    [x87.control_word, x87.status_word, x87.last_opcode].flat_map(quarter_word),
+    [x87.abridged_tag],
+    words([x87.instruction_pointer, x87.data_pointer]),
+  ])
 }
 
 // Returns what should be loaded if `vcpu` was saved at those versions.
@@ -98,6 +112,13 @@ pub fn with_defaults(vcpu: Vcpu, versions: Versions) -> Vcpu {
 
   if versions[2] < 2 { out.vector.mxcsr = 0x1f80 }
   if versions[2] < 3 { out.vector.ymm_high = [u128.zero; 16] }
+  if versions[2] < 4 {
+    edit x87 = out.vector.x87
+    x87.st = [X87Register { sign_and_exponent: 0, significand: 0 }; 8]
+    (x87.control_word, x87.status_word, x87.last_opcode, x87.abridged_tag) = (0x037f, 0, 0, 0)
+    (x87.instruction_pointer, x87.data_pointer) = (0, 0)
+  }
+
   if versions[3] < 2 { (out.timer.tsc_deadline, out.timer.tsc_aux) = (0, 0) }
   out
 }
@@ -140,6 +161,12 @@ pub fn sample() -> Vcpu {
     ymm_high[i] = U128 { high: 0xc444_0000_0000_0000 + u64(i), low: 0x9555_0000_0000_0000 + u64(i) }
   }
 
+  var st = [X87Register { sign_and_exponent: 0x4000, significand: 0xc90f_daa2_2168_c235 }; 8]
+  for i in 1..8 {
+    st[i].sign_and_exponent = 0xc660 + u16(i)
+    st[i].significand = 0xa777_0000_0000_0000 + u64(i)
+  }
+
   Vcpu {
     id: 3,
     general: General {
@@ -178,7 +205,20 @@ pub fn sample() -> Vcpu {
       dr6: 0xffff_0ff1,
       dr7: 0x401,
     },
-    vector: Vector { xmm, mxcsr: 0x9fc0, ymm_high },
+    vector: Vector {
+      xmm,
+      mxcsr: 0x9fc0,
+      ymm_high,
+      x87: X87 {
+        st,
+        control_word: 0x027f,
+        status_word: 0x3820,
+        last_opcode: 0x01eb,
+        abridged_tag: 0x80,
+        instruction_pointer: 0x5555_0040_1136,
+        data_pointer: 0x7ffc_0000_2468,
+      },
+    },
     timer: Timer {
       tsc: 9_000_000_000_123,
       tsc_khz: 2_400_000,

@@ -1,7 +1,7 @@
 // The state of a CPU that hasn't run.
 import u128
 import vcpusnap { Control, General, HostSecret, Timer, Vcpu, Vector, load, power_on, save }
-import vcpusnap { DescriptorTable, Segment, SegmentWithoutBase }
+import vcpusnap { DescriptorTable, Segment, SegmentWithoutBase, X87, X87Register }
 import ./plain { key }
 
 fn documented(id: u32, tsc_khz: u32) -> Vcpu {
@@ -43,7 +43,20 @@ fn documented(id: u32, tsc_khz: u32) -> Vcpu {
       dr6: 0xffff_0ff0,
       dr7: 0x400,
     },
-    vector: Vector { xmm: [u128.zero; 16], mxcsr: 0x1f80, ymm_high: [u128.zero; 16] },
+    vector: Vector {
+      xmm: [u128.zero; 16],
+      mxcsr: 0x1f80,
+      ymm_high: [u128.zero; 16],
+      x87: X87 {
+        st: [X87Register { sign_and_exponent: 0, significand: 0 }; 8],
+        control_word: 0x037f,
+        status_word: 0,
+        last_opcode: 0,
+        abridged_tag: 0,
+        instruction_pointer: 0,
+        data_pointer: 0,
+      },
+    },
     timer: Timer { tsc: 0, tsc_khz, tsc_deadline: 0, tsc_aux: 0 },
   }
 }
@@ -58,7 +71,7 @@ test "only the id and the frequency vary" (id: u32, tsc_khz: u32) {
 test "a CPU that hasn't run is saved and loaded like any other" {
   host = HostSecret(key)
   snapshot = save(power_on(3, 2_400_000), host)
-  expect snapshot.size == 1045
+  expect snapshot.size == 1148
   expect load(snapshot, host) == power_on(3, 2_400_000)
 }
 
