@@ -14,6 +14,7 @@ import ./envelope { body_at, is_genuine, start, version_at, write_header, write_
 import ./host_secret
 import ./sections/control
 import ./sections/general
+import ./sections/msrs
 import ./sections/timer
 import ./sections/vector
 
@@ -43,6 +44,13 @@ pub type RunState = general.RunState
 pub type DescriptorTable = control.DescriptorTable
 pub type X87 = vector.X87
 pub type X87Register = vector.X87Register
+pub type Msr = msrs.Msr
+
+// Up to 256 MSRs in order, with one value for each. Make one with `MsrList(entries)`.
+pub type MsrList = msrs.MsrList
+
+// The failure of `MsrList(entries)`, which gives the index of the first entry that's at fault.
+pub type MsrFault = msrs.MsrFault
 
 // The state of one x86-64 virtual CPU. `id` says which of its machine's CPUs it is.
 pub data Vcpu { id: u32, general: General, control: Control, vector: Vector, timer: Timer }

@@ -76,3 +76,4 @@ requires SegmentWithoutBase selector limit attributes
 requires DescriptorTable base limit
 requires X87 st control_word status_word last_opcode abridged_tag instruction_pointer data_pointer
 requires X87Register sign_and_exponent significand
+requires Msr index value

@@ -13,6 +13,9 @@ pub type RunState = general.RunState
 pub type DescriptorTable = control.DescriptorTable
 pub type X87 = vector.X87
 pub type X87Register = vector.X87Register
+pub type Msr = msrs.Msr
+pub type MsrList = msrs.MsrList
+pub type MsrFault = msrs.MsrFault
 pub data Vcpu { id: u32, general: General, control: Control, vector: Vector, timer: Timer }
 pub data Versions { general: u16, control: u16, vector: u16, timer: u16 }
 pub const current_versions: Versions = Versions {
@@ -39,3 +42,10 @@ pub data X87Register { sign_and_exponent: u16, significand: u64 }
 pub data X87 {
 pub data Vector {
 pub data Timer {
+pub data Msr { index: u32, value: u64 }
+pub type MsrFault = too_many(u32) | repeated(u32) | has_own_field(u32)
+MsrFault is Shown
+pub type MsrList { slots: [Msr; capacity], size: Count }
+MsrList is Shown
+pub fn MsrList.new(entries: [Msr]) -> MsrList fails MsrFault
+pub fn MsrList.entries(self) -> [Msr]

@@ -1,0 +1,67 @@
+// Which lists of MSRs a caller can make.
+import vcpusnap { Msr, MsrFault, MsrList }
+
+const with_own_fields: List<u32> = [
+  0x10, 0x277, 0x6e0, 0xc000_0080, 0xc000_0100, 0xc000_0101, 0xc000_0102, 0xc000_0103,
+]
+
+// Gives each index a different value.
+fn msrs(indexes: [u32]) -> List<Msr> {
+  List.filled_by(indexes.size, i => Msr { index: indexes[i], value: u64.max_value() - u64(i) })
+}
+
+fn counting_down(size: Size) -> List<u32> { List.filled_by(size, i => 0x4000_00ff - u32(i)) }
+
+fn fault(indexes: [u32]) -> MsrFault? {
+  _ = MsrList(msrs(indexes)) catch e { return e }
+  none
+}
+
+test fault {
+  []                            => none
+  [0, 0xc000_0104, 0xffff_ffff] => none
+  [0, 0]                        => :repeated(0)
+  [0x174, 0x175, 0x174, 0x277]  => :repeated(0x174)
+  [0x174, 0xc000_0080, 0x174]   => :has_own_field(0xc000_0080)
+  [0x174, 0x175, 0x175, 0x174]  => :repeated(0x175)
+  [0x277, 0x277]                => :has_own_field(0x277)
+}
+
+test "a list keeps its entries in order" {
+  entries = msrs(counting_down(each(0, 1, 2, 255, 256)))
+  expect MsrList(entries).entries() == entries
+}
+
+test "only the indexes that have their own fields are refused, and not their neighbors" {
+  own = each(with_own_fields)
+  index = each(own - 1, own, own + 1)
+  expected: MsrFault? = if with_own_fields.has(index) { :has_own_field(index) } else { none }
+  expect fault([index]) == expected
+}
+
+test "the 257th entry is one too many, whatever its index" {
+  index: u32 = each(0x174, 0x4000_00ff, 0x277)
+  expect fault(counting_down(256) + [index]) == :too_many(index)
+  expect fault(counting_down(256) + [index, 0x175]) == :too_many(index)
+}
+
+test "an earlier fault is given before the 257th entry" {
+  expect fault(counting_down(255) + [0x4000_00ff, 0x174]) == :repeated(0x4000_00ff)
+}
+
+test "lists are equal only if they have the same entries in the same order" {
+  entries = msrs([0x174, 0x175])
+  expect MsrList(entries) == MsrList(entries)
+  expect MsrList(entries) != MsrList(entries.reversed())
+  expect MsrList([]) != MsrList([Msr { index: 0, value: 0 }])
+}
+
+expect "{MsrList([Msr { index: 372, value: 16 }])}" == "[Msr \{ index: 372, value: 16 }]"
+
+fn message(fault: MsrFault) -> Text { "{fault}" }
+
+test message {
+  :too_many(0x174)            => "MSR 0x174 doesn't fit, since a list holds at most 256"
+  :repeated(0)                => "MSR 0x0 is in the list twice"
+  :has_own_field(0xc000_0080) => "MSR 0xc0000080 has its own field, so it can't be in the list"
+}
