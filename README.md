@@ -6,7 +6,7 @@ Add it to your program with `stet add PATH/TO/THIS/FOLDER local/vcpusnap`, and m
 
 ```stet
 import io
-import local/vcpusnap { Control, General, HostSecret, Timer, Vcpu, Vector }
+import local/vcpusnap { Control, General, HostSecret, Msr, MsrList, Timer, Vcpu, Vector }
 import local/vcpusnap { DescriptorTable, Segment, SegmentWithoutBase, X87, X87Register }
 import u128
 
@@ -49,6 +49,7 @@ fn main() {
       dr3: 0,
       dr6: 0xffff_0ff0,
       dr7: 0x400,
+      msrs: MsrList([Msr { index: 0xc000_0082, value: 0xffff_ffff_81e0_0080 }]),
     },
     vector: Vector {
       xmm: [u128.max_value; 16],
@@ -67,7 +68,7 @@ fn main() {
     timer: Timer { tsc: 9_000_000, tsc_khz: 2_400_000, tsc_deadline: 11_400_000, tsc_aux: 0 },
   }
 
-  snapshot = vcpusnap.save(vcpu, host)  // 1148 bytes, to store or send.
+  snapshot = vcpusnap.save(vcpu, host)  // 4222 bytes, to store or send.
   resumed = vcpusnap.load(snapshot, host)
   Console.print("{resumed == vcpu}")  // true
 }

@@ -1,9 +1,10 @@
 // The schema of the control section. Fields are stored in the order that they're declared.
 
 import ../envelope { Refusal, Verified }
+import ./msrs { Msr, MsrList }
 
 pub const version = 4
-pub const size = 136
+pub const size = 3210
 const v1_size = 48
 const v2_size = 56
 const v3_size = 68
@@ -35,6 +36,7 @@ pub data Control {
   dr3: u64,
   dr6: u64,
   dr7: u64,
+  msrs: MsrList,  // Stored as a 16-bit count and 256 slots, of which the unused ones are zero.
 }
 
 pub const power_on: Control = Control {
@@ -55,6 +57,7 @@ pub const power_on: Control = Control {
   dr3: 0,
   dr6: 0xffff_0ff0,
   dr7: 0x400,
+  msrs: msrs.empty,
 }
 
 data V1 { cr0: u64, cr2: u64, cr3: u64, cr4: u64, cr8: u64, efer: u64 }
@@ -109,6 +112,7 @@ pub fn encode(state: Control) -> [u8; size] {
   body.store_le64(112, state.dr3)
   body.store_le64(120, state.dr6)
   body.store_le64(128, state.dr7)
+  store_msrs(edit body, state.msrs)
   body
 }
 
@@ -120,7 +124,7 @@ pub fn decode(saved: Verified) -> Control fails Refusal {
     1 if saved.body.size == v1_size => read_v1(saved.body).upgraded().upgraded().upgraded()
     2 if saved.body.size == v2_size => read_v2(saved.body).upgraded().upgraded()
     3 if saved.body.size == v3_size => read_v3(saved.body).upgraded()
-    4 if saved.body.size == size => read_v4(saved.body)
+    4 if saved.body.size == size => read_v4(saved.body) else fail saved.refusal(version)
     else => fail saved.refusal(version)
   }
 }
@@ -150,7 +154,8 @@ fn read_v3(body: [u8]) -> V3 {
   V3 { ..read_v2(body).upgraded(), xcr0: body.load_le64(56), pkru: body.load_le32(64) }
 }
 
-fn read_v4(body: [u8]) -> Control {
+// Returns none if the list of MSRs isn't one that a host writes.
+fn read_v4(body: [u8]) -> Control? {
   require body.size >= size
 
   Control {
@@ -163,12 +168,47 @@ fn read_v4(body: [u8]) -> Control {
     dr3: body.load_le64(112),
     dr6: body.load_le64(120),
     dr7: body.load_le64(128),
+    msrs: try load_msrs(body),
   }
 }
 
-// Whether `saved_at` is a known version, and the body has that version's size.
+fn store_msrs(edit body: [u8], list: MsrList) {
+  require body.size >= size
+  claim has_msrs(body, list) and has_allowed_msrs(body)
+  claim body[..136] == (old body)[..136]
+
+  entries = list.entries()
+  body.store_le16(136, u16(entries.size))
+  for i in 0..msrs.capacity {
+    invariant body[..136] == (old body)[..136] and body.load_le16(136) == entries.size
+    invariant every done in 0..i { slot(body, done) == (entries.get(done) else msrs.unused) }
+
+    msr = entries.get(i) else msrs.unused
+    body.store_le32(138 + 12 * i, msr.index)
+    body.store_le64(142 + 12 * i, msr.value)
+  }
+}
+
+fn load_msrs(body: [u8]) -> MsrList? {
+  require body.size >= size
+  claim (result is not none) == has_allowed_msrs(body)
+  claim if result is some(list) { has_msrs(body, list) }
+
+  var slots = [msrs.unused; msrs.capacity]
+  for i in 0..msrs.capacity {
+    slots[i] = Msr { index: body.load_le32(138 + 12 * i), value: body.load_le64(142 + 12 * i) }
+  }
+
+  count = body.load_le16(136)
+  if count > msrs.capacity or slots[count..].any(slot => slot != msrs.unused) { return none }
+  MsrList(slots[..count]) catch _ { none }
+}
+
+// Whether `saved_at` is a known version, the body has that version's size, and any list of MSRs in
+// it is allowed.
 pub spec fn fits(body: [u8], saved_at: u16) -> Bool {
-  (saved_at, body.size) is (1, 48) | (2, 56) | (3, 68) | (4, 136)
+  (saved_at, body.size) is (1, 48) | (2, 56) | (3, 68) | (4, 3210)
+    and (saved_at < 4 or has_allowed_msrs(body))
 }
 
 // Whether each field of `state` is what the body has for it, or else its documented default.
@@ -198,6 +238,7 @@ spec fn has_v4_defaults(state: Control) -> Bool {
     and state.idtr is DescriptorTable { base: 0, limit: 0xffff }
     and (state.dr0, state.dr1, state.dr2, state.dr3) == (0, 0, 0, 0)
     and (state.dr6, state.dr7) == (0xffff_0ff0, 0x400)
+    and state.msrs.entries().is_empty()
 }
 
 spec fn has_v2_fields(body: [u8], state: Control) -> Bool {
@@ -209,7 +250,7 @@ spec fn has_v3_fields(body: [u8], state: Control) -> Bool {
 }
 
 spec fn has_v4_fields(body: [u8], state: Control) -> Bool {
-  body.size >= 136
+  body.size >= 3210
     and state.gdtr.base == body.load_le64(68)
     and state.gdtr.limit == body.load_le16(76)
     and state.idtr.base == body.load_le64(78)
@@ -220,4 +261,28 @@ spec fn has_v4_fields(body: [u8], state: Control) -> Bool {
     and state.dr3 == body.load_le64(112)
     and state.dr6 == body.load_le64(120)
     and state.dr7 == body.load_le64(128)
+    and has_msrs(body, state.msrs)
+}
+
+spec fn has_msrs(body: [u8], list: MsrList) -> Bool {
+  body.size >= 3210
+    and list.entries().size == body.load_le16(136)
+    and every i in 0..list.entries().size { list.entries()[i] == slot(body, i) }
+}
+
+// Whether no entry of the stored list is at fault, and the slots after it are zero.
+spec fn has_allowed_msrs(body: [u8]) -> Bool {
+  if body.size < 3210 { return false }
+  count = Int(body.load_le16(136))
+  count <= 256
+    and (every i in 0..count { not msrs.is_reserved(slot(body, i).index) })
+    and (every i in 0..count {
+      every j in 0..i { slot(body, j).index != slot(body, i).index }
+    })
+    and (every i in count..256 { slot(body, i) is Msr { index: 0, value: 0 } })
+}
+
+spec fn slot(body: [u8], i: Int) -> Msr {
+  if body.size < 3210 or not (0 <= i < 256) { return msrs.unused }
+  Msr { index: body.load_le32(138 + 12 * i), value: body.load_le64(142 + 12 * i) }
 }

@@ -93,6 +93,6 @@ spec fn is_repeat(entries: [Msr], at: Int) -> Bool {
   0 <= at < entries.size and any earlier in 0..at { entries[earlier].index == entries[at].index }
 }
 
-spec fn is_reserved(index: u32) -> Bool {
+pub spec fn is_reserved(index: u32) -> Bool {
   index is 0x10 | 0x277 | 0x6e0 | 0xc000_0080 | 0xc000_0100..=0xc000_0103
 }

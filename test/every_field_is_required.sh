@@ -68,7 +68,7 @@ echo 'folder vcpusnap restricted' >> package.stet
 requires Vcpu id general control vector timer
 requires General registers rip rflags fs_base gs_base kernel_gs_base \
   cs ds es fs gs ss tr ldtr run_state
-requires Control cr0 cr2 cr3 cr4 cr8 efer pat xcr0 pkru gdtr idtr dr0 dr1 dr2 dr3 dr6 dr7
+requires Control cr0 cr2 cr3 cr4 cr8 efer pat xcr0 pkru gdtr idtr dr0 dr1 dr2 dr3 dr6 dr7 msrs
 requires Vector xmm mxcsr ymm_high x87
 requires Timer tsc tsc_khz tsc_deadline tsc_aux
 requires Segment selector base limit attributes

@@ -1,5 +1,6 @@
-// Which lists of MSRs a caller can make.
-import vcpusnap { Msr, MsrFault, MsrList }
+// Which lists of MSRs a caller can make, and a snapshot can hold.
+import vcpusnap { HostSecret, Msr, MsrFault, MsrList, load, save, upgrade }
+import ./plain { key, msr_bytes, parts, sample, tagged }
 
 const with_own_fields: List<u32> = [
   0x10, 0x277, 0x6e0, 0xc000_0080, 0xc000_0100, 0xc000_0101, 0xc000_0102, 0xc000_0103,
@@ -64,4 +65,71 @@ test message {
   :too_many(0x174)            => "MSR 0x174 doesn't fit, since a list holds at most 256"
   :repeated(0)                => "MSR 0x0 is in the list twice"
   :has_own_field(0xc000_0080) => "MSR 0xc0000080 has its own field, so it can't be in the list"
+}
+
+// A snapshot whose tags match, with these bytes for its list.
+fn holding(list: [u8]) -> List<u8> {
+  var sections = parts(sample())
+  body = sections[1].body
+  sections[1].body = concat([body[..136], list, body[3210..]])
+  tagged(3, sections)
+}
+
+test "a list comes back in order" {
+  host = HostSecret(key)
+  entries = msrs(each([], [0], [0, 0xc000_0104, 0xffff_ffff], counting_down(256)))
+  var vcpu = sample()
+  vcpu.control.msrs = MsrList(entries)
+  expect save(vcpu, host)[..] == holding(msr_bytes(entries))
+  expect load(save(vcpu, host), host).control.msrs.entries() == entries
+}
+
+test "a genuine snapshot whose list is at fault is malformed" {
+  indexes: List<u32> = each(
+    [0x174, 0x175, 0x174, 0x277],
+    [0x174, 0xc000_0080, 0x174],
+    [0, 0],
+    counting_down(255) + [0x4000_00ff],
+    counting_down(256) + [0x174],
+  )
+
+  snapshot = holding(msr_bytes(msrs(indexes)))
+  expect load(snapshot, HostSecret(key)) fails :malformed(:control)
+  expect upgrade(snapshot, HostSecret(key)) fails :malformed(:control)
+}
+
+test "a genuine snapshot that lists an MSR with its own field is malformed" {
+  snapshot = holding(msr_bytes(msrs([each(with_own_fields)])))
+  expect load(snapshot, HostSecret(key)) fails :malformed(:control)
+}
+
+test "a count that's past the last slot, or that would drop an entry, is malformed" {
+  var list = msr_bytes(msrs(counting_down(256)))
+  list.store_le16(0, each(0, 255, 257, 0xffff))
+  expect load(holding(list), HostSecret(key)) fails :malformed(:control)
+}
+
+// A generated `Vcpu` has a trivial list, so this builds its own.
+test "any entries either come back in order, or fail at the first fault" (entries: List<Msr>) {
+  var seen = Set<u32>(), kept = List<Msr>(), faults = List<MsrFault>()
+  for msr in entries {
+    if kept.size == 256 {
+      faults.push(:too_many(msr.index))
+    } else if seen.has(msr.index) {
+      faults.push(:repeated(msr.index))
+    } else if with_own_fields.has(msr.index) {
+      faults.push(:has_own_field(msr.index))
+    } else {
+      seen.add(msr.index)
+      kept.push(msr)
+    }
+  }
+
+  expect fault(entries.map(msr => msr.index)) == faults.first()
+
+  host = HostSecret(key)
+  var vcpu = sample()
+  vcpu.control.msrs = MsrList(kept)
+  expect save(vcpu, host)[..] == holding(msr_bytes(kept))
+  expect load(save(vcpu, host), host).control.msrs.entries() == kept
 }

@@ -2,7 +2,7 @@
 // alone would still pass if `save` and `load` shared a mistake.
 import siphash
 import u128 { U128 }
-import vcpusnap { Control, General, Timer, Vcpu, Vector }
+import vcpusnap { Control, General, Msr, MsrList, Timer, Vcpu, Vector }
 import vcpusnap { DescriptorTable, Segment, SegmentWithoutBase, X87, X87Register }
 
 pub const key: [u8; 16] = [0, 1, 2, 3, 4, 5, 6, 7, 8, 9, 10, 11, 12, 13, 14, 15]
@@ -38,6 +38,7 @@ fn additions(vcpu: Vcpu) -> List<List<List<u8>>> {
       concat([
         [control.gdtr, control.idtr].flat_map(it => words([it.base]) + quarter_word(it.limit)),
         words([control.dr0, control.dr1, control.dr2, control.dr3, control.dr6, control.dr7]),
+        msr_bytes(control.msrs.entries()),
       ]),
     ],
     [
@@ -74,6 +75,14 @@ fn segment_bytes(segment: Segment) -> List<u8> {
   quarter_word(selector) + words([base]) + half_word(limit) + half_word(attributes)
 }
 
+// Writes any entries at all, even ones that no host would.
+pub fn msr_bytes(entries: [Msr]) -> List<u8> {
+  var out = quarter_word(u16(entries.size))
+  for msr in entries { out += half_word(msr.index) + words([msr.value]) }
+  out.grow_to(2 + 256 * 12, 0)
+  out
+}
+
 fn x87_bytes(x87: X87) -> List<u8> {
   concat([
     x87.st.flat_map(st => words([st.significand]) + quarter_word(st.sign_and_exponent)),
@@ -108,6 +117,7 @@ pub fn with_defaults(vcpu: Vcpu, versions: Versions) -> Vcpu {
     control.idtr = control.gdtr
     (control.dr0, control.dr1, control.dr2, control.dr3) = (0, 0, 0, 0)
     (control.dr6, control.dr7) = (0xffff_0ff0, 0x400)
+    control.msrs = list_of([])
   }
 
   if versions[2] < 2 { out.vector.mxcsr = 0x1f80 }
@@ -204,6 +214,10 @@ pub fn sample() -> Vcpu {
       dr3: 0xffff_ffff_8100_0d30,
       dr6: 0xffff_0ff1,
       dr7: 0x401,
+      msrs: list_of([
+        Msr { index: 0xc000_0082, value: 0xffff_ffff_81e0_0080 },
+        Msr { index: 0x174, value: 0x10 },
+      ]),
     },
     vector: Vector {
       xmm,
@@ -226,6 +240,10 @@ pub fn sample() -> Vcpu {
       tsc_aux: 0x1003,
     },
   }
+}
+
+fn list_of(entries: [Msr]) -> MsrList {
+  MsrList(entries) catch e { panic("{e}") }
 }
 
 fn quarter_word(value: u16) -> List<u8> { copy value.le_bytes()[..] }

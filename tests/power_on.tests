@@ -1,6 +1,7 @@
 // The state of a CPU that hasn't run.
 import u128
-import vcpusnap { Control, General, HostSecret, Timer, Vcpu, Vector, load, power_on, save }
+import vcpusnap { Control, General, HostSecret, MsrList, Timer, Vcpu, Vector }
+import vcpusnap { load, power_on, save }
 import vcpusnap { DescriptorTable, Segment, SegmentWithoutBase, X87, X87Register }
 import ./plain { key }
 
@@ -42,6 +43,7 @@ fn documented(id: u32, tsc_khz: u32) -> Vcpu {
       dr3: 0,
       dr6: 0xffff_0ff0,
       dr7: 0x400,
+      msrs: MsrList([]),
     },
     vector: Vector {
       xmm: [u128.zero; 16],
@@ -71,7 +73,7 @@ test "only the id and the frequency vary" (id: u32, tsc_khz: u32) {
 test "a CPU that hasn't run is saved and loaded like any other" {
   host = HostSecret(key)
   snapshot = save(power_on(3, 2_400_000), host)
-  expect snapshot.size == 1148
+  expect snapshot.size == 4222
   expect load(snapshot, host) == power_on(3, 2_400_000)
 }
 
