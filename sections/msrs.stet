@@ -34,6 +34,14 @@ MsrList is Shown {
   fn text(self) -> Text { "{@entries()}" }
 }
 
+// A caller's own formats, such as JSON, write the entries, and can't read back a list at fault.
+pub MsrList is StandIn {
+  fn stand_in(self) -> List<Msr> { copy @entries() }
+  fn from_stand_in(take entries: List<Msr>) -> MsrList? {
+    MsrList(entries) catch _ { none }
+  }
+}
+
 pub const empty: MsrList = MsrList { slots: [unused; capacity], size: 0 }
 
 // Makes a list of up to 256 MSRs, unless that would give one of them two values.

@@ -47,5 +47,6 @@ pub type MsrFault = too_many(u32) | repeated(u32) | has_own_field(u32)
 MsrFault is Shown
 pub type MsrList { slots: [Msr; capacity], size: Count }
 MsrList is Shown
+pub MsrList is StandIn
 pub fn MsrList.new(entries: [Msr]) -> MsrList fails MsrFault
 pub fn MsrList.entries(self) -> [Msr]

@@ -1,5 +1,6 @@
 // Which lists of MSRs a caller can make, and a snapshot can hold.
-import vcpusnap { HostSecret, Msr, MsrFault, MsrList, load, save, upgrade }
+import json { Json }
+import vcpusnap { HostSecret, Msr, MsrFault, MsrList, Vcpu, load, save, upgrade }
 import ./plain { key, msr_bytes, parts, sample, tagged }
 
 const with_own_fields: List<u32> = [
@@ -132,4 +133,12 @@ test "any entries either come back in order, or fail at the first fault" (entrie
   vcpu.control.msrs = MsrList(kept)
   expect save(vcpu, host)[..] == holding(msr_bytes(kept))
   expect load(save(vcpu, host), host).control.msrs.entries() == kept
+}
+
+data Dump is Json { vcpu: Vcpu }
+
+test "a caller can still put a vCPU in its own JSON, which is no way to repeat an MSR" {
+  text = json.encode(Dump { vcpu: sample() })
+  expect json.decode<Dump>(text).vcpu == sample()
+  expect json.decode<Dump>(text.replace(`"index":372`, `"index":3221225602`)) fails _
 }
