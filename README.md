@@ -68,7 +68,7 @@ fn main() {
     timer: Timer { tsc: 9_000_000, tsc_khz: 2_400_000, tsc_deadline: 11_400_000, tsc_aux: 0 },
   }
 
-  snapshot = vcpusnap.save(vcpu, host)  // 4222 bytes, to store or send.
+  snapshot = vcpusnap.save(vcpu, host)  // 4230 bytes, to store or send.
   resumed = vcpusnap.load(snapshot, host)
   Console.print("{resumed == vcpu}")  // true
 }

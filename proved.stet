@@ -63,9 +63,10 @@ pub proof fn upgrade_fills_power_on_values(snapshot: [u8], host: HostSecret, id:
   }
 
   claim if load(snapshot, host) returns vcpu {
-    Timer { tsc, tsc_khz, .. } = vcpu.timer
+    Timer { tsc, tsc_khz, tsc_deadline, tsc_aux, .. } = vcpu.timer
     match versions(snapshot, host).timer {
       1 => vcpu.timer == Timer { ..fresh.timer, tsc, tsc_khz }
+      2 => vcpu.timer == Timer { ..fresh.timer, tsc, tsc_khz, tsc_deadline, tsc_aux }
       saved_at => saved_at == current_versions.timer
     }
   }
@@ -77,10 +78,10 @@ pub proof fn only_tags_depend_on_the_secret(vcpu: Vcpu, host: HostSecret, other:
   spec two = save(vcpu, other)
 
   // These ranges are all that lies between the tags.
-  claim one[..184] == two[..184]
-  claim one[192..268] == two[192..268]
-  claim one[276..800] == two[276..800]
-  claim one[808..840] == two[808..840]
+  claim one[..315] == two[..315]
+  claim one[323..3543] == two[323..3543]
+  claim one[3551..4180] == two[3551..4180]
+  claim one[4188..4222] == two[4188..4222]
 }
 
 // ## What a reader of snapshots can learn

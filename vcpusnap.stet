@@ -10,7 +10,7 @@ pub module
 must not panic
 must terminate
 
-import ./envelope { body_at, is_genuine, start, version_at, write_header, write_section }
+import ./envelope { Contents, body_at, is_genuine, start, version_at, write_header, write_section }
 import ./host_secret
 import ./sections/control
 import ./sections/general
@@ -85,37 +85,54 @@ pub fn power_on(id: u32, tsc_khz: u32) -> Vcpu {
   }
 }
 
-// Returns a snapshot with each section at its current version.
+// Returns a snapshot with each section at its current version. Every field counts as saved.
 pub fn save(vcpu: Vcpu, host: HostSecret) -> [u8; snapshot_size] {
   claim is_genuine(result[..], host) and holds(result[..], vcpu)
   claim has_versions(result[..], current_versions) and fits(result[..])
+  claim origins_of(result[..]) == current_versions
   claim never allocates
 
-  // Each body depends on the registers alone, so the secret can't be in one.
-  claim body(result[..], :general) == general.encode(vcpu.general)[..]
-  claim body(result[..], :control) == control.encode(vcpu.control)[..]
-  claim body(result[..], :vector) == vector.encode(vcpu.vector)[..]
-  claim body(result[..], :timer) == timer.encode(vcpu.timer)[..]
+  write(vcpu, current_versions, host)
+}
+
+// Writes a snapshot at the current versions. Each section also stores its origin, which is the
+// version that it was first saved at, and so says which of its fields an upgrade filled in.
+internal fn write(vcpu: Vcpu, origins: Versions, host: HostSecret) -> [u8; snapshot_size] {
+  proved require is_upgraded_from(origins, vcpu)
+  claim is_genuine(result[..], host) and holds(result[..], vcpu)
+  claim has_versions(result[..], current_versions) and fits(result[..])
+  claim origins_of(result[..]) == origins
+
+  // Each body depends on the registers and its origin alone, so the secret can't be in one.
+  claim body(result[..], :general) == general.encode(vcpu.general, origins.general)[..]
+  claim body(result[..], :control) == control.encode(vcpu.control, origins.control)[..]
+  claim body(result[..], :vector) == vector.encode(vcpu.vector, origins.vector)[..]
+  claim body(result[..], :timer) == timer.encode(vcpu.timer, origins.timer)[..]
+
+  general_body = general.encode(vcpu.general, origins.general)
+  control_body = control.encode(vcpu.control, origins.control)
+  vector_body = vector.encode(vcpu.vector, origins.vector)
+  timer_body = timer.encode(vcpu.timer, origins.timer)
 
   var out = [u8(0); snapshot_size]
   var at: Size = envelope.header_size
   write_header(edit out, vcpu.id)
-  write_section(edit out, edit at, :general, general.version, general.encode(vcpu.general), host)
-  write_section(edit out, edit at, :control, control.version, control.encode(vcpu.control), host)
-  write_section(edit out, edit at, :vector, vector.version, vector.encode(vcpu.vector), host)
-  write_section(edit out, edit at, :timer, timer.version, timer.encode(vcpu.timer), host)
+  write_section(edit out, edit at, :general, general.version, general_body, host)
+  write_section(edit out, edit at, :control, control.version, control_body, host)
+  write_section(edit out, edit at, :vector, vector.version, vector_body, host)
+  write_section(edit out, edit at, :timer, timer.version, timer_body, host)
 
   // Each section is still as it was written, once the later ones have been.
   prove out.load_le32(4) == vcpu.id
-  prove start(out[..], :control) == 192
-  prove start(out[..], :vector) == 276
-  prove start(out[..], :timer) == 808
+  prove start(out[..], :control) == 323
+  prove start(out[..], :vector) == 3551
+  prove start(out[..], :timer) == 4188
   prove version_at(out[..], 8) == general.version
-  prove version_at(out[..], 192) == control.version
-  prove version_at(out[..], 276) == vector.version
-  prove body_at(out[..], 8) == general.encode(vcpu.general)[..]
-  prove body_at(out[..], 192) == control.encode(vcpu.control)[..]
-  prove body_at(out[..], 276) == vector.encode(vcpu.vector)[..]
+  prove version_at(out[..], 323) == control.version
+  prove version_at(out[..], 3551) == vector.version
+  prove body_at(out[..], 8) == general_body[..]
+  prove body_at(out[..], 323) == control_body[..]
+  prove body_at(out[..], 3551) == vector_body[..]
   out
 }
 
@@ -127,7 +144,10 @@ pub fn load(snapshot: [u8], host: HostSecret) -> Vcpu fails Refusal {
   claim if fails refusal { first_fault(snapshot, host) == refusal }
   claim never allocates
 
-  saved = envelope.verify(snapshot, host)
+  decode(envelope.verify(snapshot, host))
+}
+
+fn decode(saved: Contents) -> Vcpu fails Refusal {
   Vcpu {
     id: saved.id,
     general: general.decode(saved.general),
@@ -137,14 +157,26 @@ pub fn load(snapshot: [u8], host: HostSecret) -> Vcpu fails Refusal {
   }
 }
 
-// Rewrites a snapshot at the current versions, for keeping. It refuses whatever `load` does.
+fn read_origins(saved: Contents) -> Versions {
+  Versions {
+    general: general.origin(saved.general),
+    control: control.origin(saved.control),
+    vector: vector.origin(saved.vector),
+    timer: timer.origin(saved.timer),
+  }
+}
+
+// Rewrites a snapshot at the current versions, for keeping. A field that was never saved still
+// counts as that. It refuses whatever `load` does.
 pub fn upgrade(snapshot: [u8], host: HostSecret) -> [u8; snapshot_size] fails Refusal {
   claim succeeds == (is_genuine(snapshot, host) and fits(snapshot))
   claim if succeeds { has_versions(result[..], current_versions) }
+  claim if succeeds { origins_of(result[..]) == origins_of(snapshot) }
   claim if fails refusal { first_fault(snapshot, host) == refusal }
   claim never allocates
 
-  save(load(snapshot, host), host)
+  saved = envelope.verify(snapshot, host)
+  write(decode(saved), read_origins(saved), host)
 }
 
 // Checks a snapshot's tags, and returns its sections' versions, even if they're too new to load.
@@ -179,7 +211,7 @@ spec fn schema_fault(snapshot: [u8], section: Section, newest: u16) -> Refusal? 
   none
 }
 
-// Whether each section has a known version, and that version's size.
+// Whether each section is one that a host could have written.
 spec fn fits(snapshot: [u8]) -> Bool {
   section_fits(snapshot, :general)
     and section_fits(snapshot, :control)
@@ -203,6 +235,28 @@ spec fn holds(snapshot: [u8], vcpu: Vcpu) -> Bool {
     and control.holds(body(snapshot, :control), version(snapshot, :control), vcpu.control)
     and vector.holds(body(snapshot, :vector), version(snapshot, :vector), vcpu.vector)
     and timer.holds(body(snapshot, :timer), version(snapshot, :timer), vcpu.timer)
+}
+
+// The version that each section was first saved at.
+internal spec fn origins_of(snapshot: [u8]) -> Versions {
+  Versions {
+    general: general.origin_of(body(snapshot, :general), version(snapshot, :general)),
+    control: control.origin_of(body(snapshot, :control), version(snapshot, :control)),
+    vector: vector.origin_of(body(snapshot, :vector), version(snapshot, :vector)),
+    timer: timer.origin_of(body(snapshot, :timer), version(snapshot, :timer)),
+  }
+}
+
+// Whether those are known versions, and each field that they lacked holds its documented default.
+internal spec fn is_upgraded_from(first: Versions, vcpu: Vcpu) -> Bool {
+  1 <= first.general <= general.version
+    and 1 <= first.control <= control.version
+    and 1 <= first.vector <= vector.version
+    and 1 <= first.timer <= timer.version
+    and general.has_defaults_after(first.general, vcpu.general)
+    and control.has_defaults_after(first.control, vcpu.control)
+    and vector.has_defaults_after(first.vector, vcpu.vector)
+    and timer.has_defaults_after(first.timer, vcpu.timer)
 }
 
 spec fn has_versions(snapshot: [u8], expected: Versions) -> Bool {

@@ -25,7 +25,7 @@ fn main() {
   var snapshot = vcpusnap.save(vcpu, host)
   Console.print("new snapshot: {describe(vcpusnap.versions(snapshot, host))}")
 
-  snapshot[345] ^= 0x10  // This byte is in CR3, which points at the guest's page tables.
+  snapshot[347] ^= 0x10  // This byte is in CR3, which points at the guest's page tables.
   { vcpu = vcpusnap.load(snapshot, host) } catch e { Console.print("refused: {e}") }
   Console.print("vCPU {vcpu.id} is still at {vcpu.general.rip.hex(16)}")
 }

@@ -9,7 +9,7 @@ test "the demo resumes an old snapshot and refuses an altered one" {
     "vCPU 3 resumes at ffffffff81000000",
     "xmm15 was saved as f22200000000000f833300000000000f",
     "mxcsr wasn't saved, and defaults to 1f80",
-    "new snapshot: general 3, control 4, vector 4, timer 2",
+    "new snapshot: general 3, control 4, vector 4, timer 3",
     "refused: the control section was altered, or saved under another secret",
     "vCPU 3 is still at ffffffff81000002",
   ]

@@ -4,7 +4,7 @@ import ../envelope { Refusal, Verified }
 import ./msrs { Msr, MsrList }
 
 pub const version = 4
-pub const size = 3210
+pub const size = 3212
 const v1_size = 48
 const v2_size = 56
 const v3_size = 68
@@ -89,8 +89,9 @@ fn V3.upgraded(self) -> Control {
   Control { ..power_on, cr0, cr2, cr3, cr4, cr8, efer, pat, xcr0, pkru }
 }
 
-pub fn encode(state: Control) -> [u8; size] {
-  claim holds(result[..], version, state)
+pub fn encode(state: Control, origin: u16) -> [u8; size] {
+  proved require 1 <= origin <= version and has_defaults_after(origin, state)
+  claim holds(result[..], version, state) and origin_of(result[..], version) == origin
 
   var body = [u8(0); size]
   body.store_le64(0, state.cr0)
@@ -113,6 +114,7 @@ pub fn encode(state: Control) -> [u8; size] {
   body.store_le64(120, state.dr6)
   body.store_le64(128, state.dr7)
   store_msrs(edit body, state.msrs)
+  body.store_le16(3210, origin)
   body
 }
 
@@ -126,6 +128,26 @@ pub fn decode(saved: Verified) -> Control fails Refusal {
     3 if saved.body.size == v3_size => read_v3(saved.body).upgraded()
     4 if saved.body.size == size => read_v4(saved.body) else fail saved.refusal(version)
     else => fail saved.refusal(version)
+  }
+}
+
+// Returns the version that a section was first saved at. An older body ends before that's stored.
+pub fn origin(saved: Verified) -> u16 {
+  claim if fits(saved.body, saved.version) { result == origin_of(saved.body, saved.version) }
+
+  saved.body.le16(3210) else saved.version
+}
+
+// Whether the origin is a version, and the state is what an upgrade from it gives.
+fn agrees_with_origin(body: [u8], state: Control) -> Bool {
+  require body.size >= size
+
+  match body.load_le16(3210) {
+    1 => state == read_v1(body).upgraded().upgraded().upgraded()
+    2 => state == read_v2(body).upgraded().upgraded()
+    3 => state == read_v3(body).upgraded()
+    4 => true
+    else => false
   }
 }
 
@@ -154,11 +176,11 @@ fn read_v3(body: [u8]) -> V3 {
   V3 { ..read_v2(body).upgraded(), xcr0: body.load_le64(56), pkru: body.load_le32(64) }
 }
 
-// Returns none if the list of MSRs isn't one that a host writes.
+// Returns none if the body isn't one that a host writes.
 fn read_v4(body: [u8]) -> Control? {
   require body.size >= size
 
-  Control {
+  state = Control {
     ..read_v3(body).upgraded(),
     gdtr: DescriptorTable { base: body.load_le64(68), limit: body.load_le16(76) },
     idtr: DescriptorTable { base: body.load_le64(78), limit: body.load_le16(86) },
@@ -170,6 +192,8 @@ fn read_v4(body: [u8]) -> Control? {
     dr7: body.load_le64(128),
     msrs: try load_msrs(body),
   }
+
+  if agrees_with_origin(body, state) { state } else { none }
 }
 
 fn store_msrs(edit body: [u8], list: MsrList) {
@@ -204,11 +228,20 @@ fn load_msrs(body: [u8]) -> MsrList? {
   MsrList(slots[..count]) catch _ { none }
 }
 
-// Whether `saved_at` is a known version, the body has that version's size, and any list of MSRs in
-// it is allowed.
+// Whether a host could have written the body at that version.
 pub spec fn fits(body: [u8], saved_at: u16) -> Bool {
-  (saved_at, body.size) is (1, 48) | (2, 56) | (3, 68) | (4, 3210)
-    and (saved_at < 4 or has_allowed_msrs(body))
+  if saved_at < 4 { return (saved_at, body.size) is (1, 48) | (2, 56) | (3, 68) }
+  first = origin_of(body, saved_at)
+  (saved_at, body.size) == (4, 3212)
+    and has_allowed_msrs(body)
+    and 1 <= first <= 4
+    and (first >= 2 or has_v2_fields(body, power_on))
+    and (first >= 3 or has_v3_fields(body, power_on))
+    and (first >= 4 or has_v4_fields(body, power_on))
+}
+
+pub spec fn origin_of(body: [u8], saved_at: u16) -> u16 {
+  if saved_at >= 4 and body.size >= 3212 { body.load_le16(3210) } else { saved_at }
 }
 
 // Whether each field of `state` is what the body has for it, or else its documented default.
@@ -223,7 +256,7 @@ pub spec fn holds(body: [u8], saved_at: u16, state: Control) -> Bool {
     and (saved_at < 2 or has_v2_fields(body, state))
     and (saved_at < 3 or has_v3_fields(body, state))
     and (saved_at < 4 or has_v4_fields(body, state))
-    and has_defaults_after(saved_at, state)
+    and has_defaults_after(origin_of(body, saved_at), state)
 }
 
 // Whether each field that was added after a version holds its documented default.

@@ -3,7 +3,7 @@
 import ../envelope { Refusal, Verified }
 
 pub const version = 3
-pub const size = 297
+pub const size = 299
 const v1_size = 144
 const v2_size = 168
 
@@ -81,8 +81,9 @@ fn V2.upgraded(self) -> General {
   General { ..power_on, registers, rip, rflags, fs_base, gs_base, kernel_gs_base }
 }
 
-pub fn encode(state: General) -> [u8; size] {
-  claim holds(result[..], version, state)
+pub fn encode(state: General, origin: u16) -> [u8; size] {
+  proved require 1 <= origin <= version and has_defaults_after(origin, state)
+  claim holds(result[..], version, state) and origin_of(result[..], version) == origin
 
   var body = [u8(0); size]
   for i in 0..16 { body.store_le64(8 * i, state.registers[i]) }
@@ -100,6 +101,7 @@ pub fn encode(state: General) -> [u8; size] {
   store_segment(edit body, 260, state.tr)
   store_segment(edit body, 278, state.ldtr)
   body[296] = state.run_state.code
+  body.store_le16(297, origin)
   body
 }
 
@@ -112,6 +114,25 @@ pub fn decode(saved: Verified) -> General fails Refusal {
     2 if saved.body.size == v2_size => read_v2(saved.body).upgraded()
     3 if saved.body.size == size => read_v3(saved.body) else fail saved.refusal(version)
     else => fail saved.refusal(version)
+  }
+}
+
+// Returns the version that a section was first saved at. An older body ends before that's stored.
+pub fn origin(saved: Verified) -> u16 {
+  claim if fits(saved.body, saved.version) { result == origin_of(saved.body, saved.version) }
+
+  saved.body.le16(297) else saved.version
+}
+
+// Whether the origin is a version, and the state is what an upgrade from it gives.
+fn agrees_with_origin(body: [u8], state: General) -> Bool {
+  require body.size >= size
+
+  match body.load_le16(297) {
+    1 => state == read_v1(body).upgraded().upgraded()
+    2 => state == read_v2(body).upgraded()
+    3 => true
+    else => false
   }
 }
 
@@ -134,11 +155,11 @@ fn read_v2(body: [u8]) -> V2 {
   }
 }
 
-// Returns none if the run state is unknown.
+// Returns none if the body isn't one that a host writes.
 fn read_v3(body: [u8]) -> General? {
   require body.size >= size
 
-  General {
+  state = General {
     ..read_v2(body).upgraded(),
     cs: load_segment(body, 168),
     ds: load_segment(body, 186),
@@ -150,6 +171,8 @@ fn read_v3(body: [u8]) -> General? {
     ldtr: load_segment(body, 278),
     run_state: try run_state_of(body[296]),
   }
+
+  if agrees_with_origin(body, state) { state } else { none }
 }
 
 table run_state_of(code: u8) -> RunState? {
@@ -197,10 +220,19 @@ fn load_without_base(body: [u8], at: Size) -> SegmentWithoutBase {
   }
 }
 
-// Whether `saved_at` is a known version, the body has that version's size, and any run state in it
-// is known.
+// Whether a host could have written the body at that version.
 pub spec fn fits(body: [u8], saved_at: u16) -> Bool {
-  (saved_at, body.size) is (1, 144) | (2, 168) | (3, 297) and (saved_at < 3 or body[296] <= 2)
+  if saved_at < 3 { return (saved_at, body.size) is (1, 144) | (2, 168) }
+  first = origin_of(body, saved_at)
+  (saved_at, body.size) == (3, 299)
+    and body[296] <= 2
+    and 1 <= first <= 3
+    and (first >= 2 or has_v2_fields(body, power_on))
+    and (first >= 3 or has_v3_fields(body, power_on))
+}
+
+pub spec fn origin_of(body: [u8], saved_at: u16) -> u16 {
+  if saved_at >= 3 and body.size >= 299 { body.load_le16(297) } else { saved_at }
 }
 
 // Whether each field of `state` is what the body has for it, or else its documented default.
@@ -211,7 +243,7 @@ pub spec fn holds(body: [u8], saved_at: u16, state: General) -> Bool {
     and state.rflags == body.load_le64(136)
     and (saved_at < 2 or has_v2_fields(body, state))
     and (saved_at < 3 or has_v3_fields(body, state))
-    and has_defaults_after(saved_at, state)
+    and has_defaults_after(origin_of(body, saved_at), state)
 }
 
 // Whether each field that was added after a version holds its documented default.

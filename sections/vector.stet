@@ -4,7 +4,7 @@ import u128 { U128 }
 import ../envelope { Refusal, Verified }
 
 pub const version = 4
-pub const size = 619
+pub const size = 621
 const v1_size = 256
 const v2_size = 260
 const v3_size = 516
@@ -68,14 +68,16 @@ fn V3.upgraded(self) -> Vector {
   Vector { ..power_on, xmm: @xmm, mxcsr: @mxcsr, ymm_high: @ymm_high }
 }
 
-pub fn encode(state: Vector) -> [u8; size] {
-  claim holds(result[..], version, state)
+pub fn encode(state: Vector, origin: u16) -> [u8; size] {
+  proved require 1 <= origin <= version and has_defaults_after(origin, state)
+  claim holds(result[..], version, state) and origin_of(result[..], version) == origin
 
   var body = [u8(0); size]
   store_bank(edit body, 0, state.xmm)
   body.store_le32(256, state.mxcsr)
   store_bank(edit body, 260, state.ymm_high)
   store_x87(edit body, state.x87)
+  body.store_le16(619, origin)
   body
 }
 
@@ -87,8 +89,28 @@ pub fn decode(saved: Verified) -> Vector fails Refusal {
     1 if saved.body.size == v1_size => read_v1(saved.body).upgraded().upgraded().upgraded()
     2 if saved.body.size == v2_size => read_v2(saved.body).upgraded().upgraded()
     3 if saved.body.size == v3_size => read_v3(saved.body).upgraded()
-    4 if saved.body.size == size => read_v4(saved.body)
+    4 if saved.body.size == size => read_v4(saved.body) else fail saved.refusal(version)
     else => fail saved.refusal(version)
+  }
+}
+
+// Returns the version that a section was first saved at. An older body ends before that's stored.
+pub fn origin(saved: Verified) -> u16 {
+  claim if fits(saved.body, saved.version) { result == origin_of(saved.body, saved.version) }
+
+  saved.body.le16(619) else saved.version
+}
+
+// Whether the origin is a version, and the state is what an upgrade from it gives.
+fn agrees_with_origin(body: [u8], state: Vector) -> Bool {
+  require body.size >= size
+
+  match body.load_le16(619) {
+    1 => state == read_v1(body).upgraded().upgraded().upgraded()
+    2 => state == read_v2(body).upgraded().upgraded()
+    3 => state == read_v3(body).upgraded()
+    4 => true
+    else => false
   }
 }
 
@@ -110,10 +132,12 @@ fn read_v3(body: [u8]) -> V3 {
   V3 { ..read_v2(body).upgraded(), ymm_high: load_bank(body, 260) }
 }
 
-fn read_v4(body: [u8]) -> Vector {
+// Returns none if the body isn't one that a host writes.
+fn read_v4(body: [u8]) -> Vector? {
   require body.size >= size
 
-  Vector { ..read_v3(body).upgraded(), x87: load_x87(body) }
+  state = Vector { ..read_v3(body).upgraded(), x87: load_x87(body) }
+  if agrees_with_origin(body, state) { state } else { none }
 }
 
 fn store_bank(edit body: [u8], at: Size, bank: Bank) {
@@ -174,9 +198,22 @@ fn load_x87(body: [u8]) -> X87 {
   }
 }
 
-// Whether `saved_at` is a known version, and the body has that version's size.
+// Whether a host could have written the body at that version.
 pub spec fn fits(body: [u8], saved_at: u16) -> Bool {
-  (saved_at, body.size) is (1, 256) | (2, 260) | (3, 516) | (4, 619)
+  if saved_at < 4 {
+    return (saved_at, body.size) is (1, 256) | (2, 260) | (3, 516)
+  }
+
+  first = origin_of(body, saved_at)
+  (saved_at, body.size) == (4, 621)
+    and 1 <= first <= 4
+    and (first >= 2 or body.load_le32(256) == power_on.mxcsr)
+    and (first >= 3 or has_bank(body, 260, power_on.ymm_high))
+    and (first >= 4 or has_x87(body, power_on.x87))
+}
+
+pub spec fn origin_of(body: [u8], saved_at: u16) -> u16 {
+  if saved_at >= 4 and body.size >= 621 { body.load_le16(619) } else { saved_at }
 }
 
 // Whether each field of `state` is what the body has for it, or else its documented default.
@@ -186,7 +223,7 @@ pub spec fn holds(body: [u8], saved_at: u16, state: Vector) -> Bool {
     and (saved_at < 2 or state.mxcsr == body.load_le32(256))
     and (saved_at < 3 or has_bank(body, 260, state.ymm_high))
     and (saved_at < 4 or has_x87(body, state.x87))
-    and has_defaults_after(saved_at, state)
+    and has_defaults_after(origin_of(body, saved_at), state)
 }
 
 // Whether each field that was added after a version holds its documented default.

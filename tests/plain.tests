@@ -12,24 +12,26 @@ pub data Part { code: u16, version: u16, body: List<u8> }
 // A version for each section, in the order that they're stored.
 pub type Versions = [u16; 4]
 
-pub const newest: Versions = [3, 4, 4, 2]
+pub const newest: Versions = [3, 4, 4, 3]
 
-// Returns the sections of a vCPU, before they're framed and tagged.
-pub fn parts(vcpu: Vcpu, versions: Versions = newest) -> List<Part> {
+// Returns the sections of a vCPU, before they're framed and tagged. `origins` are the versions that
+// they were first saved at, which only the newest versions store.
+pub fn parts(vcpu: Vcpu, versions: Versions = newest, origins: Versions = newest) -> List<Part> {
+  added = additions(vcpu, origins)
   List.filled_by(4, i => {
-    body = additions(vcpu)[i][..Int(versions[i])].flatten()
+    body = added[i][..Int(versions[i])].flatten()
     Part { code: u16(i + 1), version: versions[i], body }
   })
 }
 
 // For each section, returns the bytes that each of its versions added.
-fn additions(vcpu: Vcpu) -> List<List<List<u8>>> {
+fn additions(vcpu: Vcpu, origins: Versions) -> List<List<List<u8>>> {
   Vcpu { general, control, vector, timer, .. } = vcpu
   [
     [
       words(general.registers) + words([general.rip, general.rflags]),
       words([general.fs_base, general.gs_base, general.kernel_gs_base]),
-      segments_and_run_state(general),
+      segments_and_run_state(general) + quarter_word(origins[0]),
     ],
     [
       words([control.cr0, control.cr2, control.cr3, control.cr4, control.cr8, control.efer]),
@@ -39,17 +41,19 @@ fn additions(vcpu: Vcpu) -> List<List<List<u8>>> {
         [control.gdtr, control.idtr].flat_map(it => words([it.base]) + quarter_word(it.limit)),
         words([control.dr0, control.dr1, control.dr2, control.dr3, control.dr6, control.dr7]),
         msr_bytes(control.msrs.entries()),
+        quarter_word(origins[1]),
       ]),
     ],
     [
       wide_words(vector.xmm),
       half_word(vector.mxcsr),
       wide_words(vector.ymm_high),
-      x87_bytes(vector.x87),
+      x87_bytes(vector.x87) + quarter_word(origins[2]),
     ],
     [
       words([timer.tsc]) + half_word(timer.tsc_khz),
       words([timer.tsc_deadline]) + half_word(timer.tsc_aux),
+      quarter_word(origins[3]),
     ],
   ]
 }

@@ -73,7 +73,7 @@ test "only the id and the frequency vary" (id: u32, tsc_khz: u32) {
 test "a CPU that hasn't run is saved and loaded like any other" {
   host = HostSecret(key)
   snapshot = save(power_on(3, 2_400_000), host)
-  expect snapshot.size == 4222
+  expect snapshot.size == 4230
   expect load(snapshot, host) == power_on(3, 2_400_000)
 }
 

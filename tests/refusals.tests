@@ -1,6 +1,6 @@
 // What happens to snapshots that were damaged by accident or altered on purpose.
 import vcpusnap { HostSecret, Refusal, Section, Vcpu, load, save }
-import ./plain { all_versions, key, parts, sample, tagged }
+import ./plain { all_versions, key, newest, parts, sample, tagged, with_defaults }
 
 fn refusal(snapshot: [u8], secret_key: [u8; 16] = key) -> Refusal? {
   host = HostSecret(secret_key)
@@ -115,6 +115,30 @@ test "a genuine section with an unknown run state is refused" {
   var sections = parts(sample())
   sections[0].body[296] = u8(each(3..256))
   expect refusal(tagged(3, sections)) == :malformed(:general)
+}
+
+test "a genuine section whose origin isn't one of its versions is refused" {
+  section = each(Section.all)
+  var origins = newest
+  origins[Int(section)] = each(0, newest[Int(section)] + 1, u16.max_value())
+  vcpu = with_defaults(sample(), [1, 1, 1, 1])
+  expect refusal(tagged(3, parts(vcpu, origins: origins))) == :malformed(section)
+}
+
+test "a genuine section is refused if a field that its origin lacked isn't at its default" {
+  section = each(Section.all)
+  at = Int(section)
+  var origins = newest
+  origins[at] = u16(each(1..Int(newest[at])))
+  var sections = parts(with_defaults(sample(), origins), origins: origins)
+  expect refusal(tagged(3, sections)) is none
+
+  // The body ends with the two bytes of its origin.
+  for filled in parts(sample(), versions: origins)[at].body.size..sections[at].body.size - 2 {
+    sections[at].body[filled] ^= 1
+    expect refusal(tagged(3, sections)) == :malformed(section)
+    sections[at].body[filled] ^= 1
+  }
 }
 
 test "a load that fails at the last tag leaves the caller's vCPU as it was" (running: Vcpu) {

@@ -2,11 +2,13 @@
 import vcpusnap { HostSecret, Section, Vcpu, Versions, current_versions, upgrade, versions }
 import ./plain { all_versions, key, newest, parts, sample, tagged, with_defaults }
 
-test "an upgrade writes what the current version would have saved" (vcpu: Vcpu) {
+test "an upgrade writes what the current version would have saved, and each section's origin" (
+  vcpu: Vcpu,
+) {
   host = HostSecret(key)
   for saved_at in all_versions() {
     upgraded = upgrade(tagged(vcpu.id, parts(vcpu, saved_at)), host)
-    expect upgraded[..] == tagged(vcpu.id, parts(with_defaults(vcpu, saved_at)))
+    expect upgraded[..] == tagged(vcpu.id, parts(with_defaults(vcpu, saved_at), origins: saved_at))
     expect upgrade(upgraded, host) == upgraded
   }
 }
