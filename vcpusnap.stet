@@ -13,6 +13,7 @@ must terminate
 import ./envelope { Contents, body_at, is_genuine, start, version_at, write_header, write_section }
 import ./host_secret
 import ./sections/control
+import ./sections/fields
 import ./sections/general
 import ./sections/msrs
 import ./sections/timer
@@ -57,6 +58,23 @@ pub data Vcpu { id: u32, general: General, control: Control, vector: Vector, tim
 
 // The schema version of each section. They advance separately.
 pub data Versions { general: u16, control: u16, vector: u16, timer: u16 }
+
+// The name of a field of a `Vcpu` or of one of its sections, such as `:cs` or `:pat`.
+pub type Field = fields.Field
+
+// Which fields a snapshot was saved with. An upgrade filled in the others.
+pub type SavedFields { origins: Versions }
+
+pub fn SavedFields.has(self, field: Field) -> Bool {
+  claim never allocates
+
+  field.added_in <= match field.section {
+    :general => @origins.general
+    :control => @origins.control
+    :vector => @origins.vector
+    :timer => @origins.timer
+  }
+}
 
 // The versions that `save` writes, which are the newest that `load` reads.
 pub const current_versions: Versions = Versions {
@@ -177,6 +195,19 @@ pub fn upgrade(snapshot: [u8], host: HostSecret) -> [u8; snapshot_size] fails Re
 
   saved = envelope.verify(snapshot, host)
   write(decode(saved), read_origins(saved), host)
+}
+
+// Tells which fields were saved, and which hold what `power_on` gives them only because an upgrade
+// filled them in. It refuses whatever `load` does.
+pub fn saved_fields(snapshot: [u8], host: HostSecret) -> SavedFields fails Refusal {
+  claim succeeds == (is_genuine(snapshot, host) and fits(snapshot))
+  claim if succeeds { result.origins == origins_of(snapshot) }
+  claim if fails refusal { first_fault(snapshot, host) == refusal }
+  claim never allocates
+
+  saved = envelope.verify(snapshot, host)
+  _ = decode(saved)
+  SavedFields { origins: read_origins(saved) }
 }
 
 // Checks a snapshot's tags, and returns its sections' versions, even if they're too new to load.

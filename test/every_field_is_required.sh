@@ -43,6 +43,7 @@ requires() {
   type=$1
   shift
   fields=$*
+  named="${named:-} $fields"
 
   # A pattern has to name every field, even one with a default, so this fails if one is added.
   all=$(printf '%s, ' "$@")
@@ -66,11 +67,22 @@ mkdir vcpusnap
 echo 'folder vcpusnap restricted' >> package.stet
 
 requires Vcpu id general control vector timer
+named=
 requires General registers rip rflags fs_base gs_base kernel_gs_base \
   cs ds es fs gs ss tr ldtr run_state
 requires Control cr0 cr2 cr3 cr4 cr8 efer pat xcr0 pkru gdtr idtr dr0 dr1 dr2 dr3 dr6 dr7 msrs
 requires Vector xmm mxcsr ymm_high x87
 requires Timer tsc tsc_khz tsc_deadline tsc_aux
+
+# `saved_fields` has to tell of each of those, and a match has to name every case.
+cases=$(for name in $named; do printf ' | :%s' "$name"; done)
+cat > caller.stet <<END
+import vcpusnap { Field }
+
+pub fn is_listed(field: Field) -> Bool { match field { :id$cases => true } }
+END
+stet check caller.stet > check.log 2>&1 || fail "Field has to list every field: $(cat check.log)"
+
 requires Segment selector base limit attributes
 requires SegmentWithoutBase selector limit attributes
 requires DescriptorTable base limit

@@ -18,12 +18,16 @@ pub type MsrList = msrs.MsrList
 pub type MsrFault = msrs.MsrFault
 pub data Vcpu { id: u32, general: General, control: Control, vector: Vector, timer: Timer }
 pub data Versions { general: u16, control: u16, vector: u16, timer: u16 }
+pub type Field = fields.Field
+pub type SavedFields { origins: Versions }
+pub fn SavedFields.has(self, field: Field) -> Bool
 pub const current_versions: Versions = Versions {
 pub const snapshot_size = envelope.header_size + 4 * envelope.section_overhead + bodies_size
 pub fn power_on(id: u32, tsc_khz: u32) -> Vcpu
 pub fn save(vcpu: Vcpu, host: HostSecret) -> [u8; snapshot_size]
 pub fn load(snapshot: [u8], host: HostSecret) -> Vcpu fails Refusal
 pub fn upgrade(snapshot: [u8], host: HostSecret) -> [u8; snapshot_size] fails Refusal
+pub fn saved_fields(snapshot: [u8], host: HostSecret) -> SavedFields fails Refusal
 pub fn versions(snapshot: [u8], host: HostSecret) -> Versions fails Refusal
 pub type HostSecret { key: Hidden<[u8; key_size]> }
 pub data WrongSecretSize {}
@@ -50,3 +54,4 @@ MsrList is Shown
 pub MsrList is StandIn
 pub fn MsrList.new(entries: [Msr]) -> MsrList fails MsrFault
 pub fn MsrList.entries(self) -> [Msr]
+pub table Field | section: Section | added_in: u16 { … }

@@ -1,6 +1,6 @@
 // Which lists of MSRs a caller can make, and a snapshot can hold.
 import json { Json }
-import vcpusnap { HostSecret, Msr, MsrFault, MsrList, Vcpu, load, save, upgrade }
+import vcpusnap { HostSecret, Msr, MsrFault, MsrList, Vcpu, load, save, saved_fields, upgrade }
 import ./plain { key, msr_bytes, parts, sample, tagged }
 
 const with_own_fields: List<u32> = [
@@ -97,6 +97,7 @@ test "a genuine snapshot whose list is at fault is malformed" {
   snapshot = holding(msr_bytes(msrs(indexes)))
   expect load(snapshot, HostSecret(key)) fails :malformed(:control)
   expect upgrade(snapshot, HostSecret(key)) fails :malformed(:control)
+  expect saved_fields(snapshot, HostSecret(key)) fails :malformed(:control)
 }
 
 test "a genuine snapshot that lists an MSR with its own field is malformed" {

@@ -1,5 +1,5 @@
 // Which refusal is given when a snapshot has more than one fault.
-import vcpusnap { HostSecret, Refusal, Section, load, upgrade, versions }
+import vcpusnap { HostSecret, Refusal, Section, load, saved_fields, upgrade, versions }
 import ./plain { key, parts, sample, tagged }
 
 type Fault = sound | altered | wrong_kind | altered_wrong_kind | newer | wrong_size
@@ -75,6 +75,7 @@ test "every mix of faults is reported by the first in its framing or tags, or el
         all = framing + version_faults(faults)
         expect refusal(() => load(snapshot, host)) == all.first()
         expect refusal(() => upgrade(snapshot, host)) == all.first()
+        expect refusal(() => saved_fields(snapshot, host)) == all.first()
         expect refusal(() => versions(snapshot, host)) == framing.first()
       }
     }
