@@ -15,4 +15,4 @@ trap 'rm -rf "$built"' EXIT
 stet build test/timing/library.stet --lib js -o "$built/library"
 
 # The JIT stops counting a function's calls once it has inlined them.
-nodejs --jitless test/timing/paths.mjs "$built/library/index.js" tests/golden/v3.snap
+nodejs --jitless test/timing/paths.mjs "$built/library/index.js" tests/golden/v4.snap

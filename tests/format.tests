@@ -1,5 +1,5 @@
 // The bytes that `save` writes, which every later version has to go on reading.
-import vcpusnap { HostSecret, Vcpu, load, power_on, save }
+import vcpusnap { HostSecret, Vcpu, load, power_on, save, upgrade }
 import ./plain { all_versions, key, parts, sample, tagged, with_defaults }
 
 // `sample()` in the format of each version. These were made outside Stet, with another SipHash.
@@ -7,9 +7,17 @@ import ./plain { all_versions, key, parts, sample, tagged, with_defaults }
 const saved_by_v1: [u8] = embed "golden/v1.snap"
 const saved_by_v2: [u8] = embed "golden/v2.snap"
 const saved_by_v3: [u8] = embed "golden/v3.snap"
+const saved_by_v4: [u8] = embed "golden/v4.snap"
+const upgraded_by_v4: [u8] = embed "golden/v4_from_v1.snap"
 
 test "save agrees with the plain writer" (vcpu: Vcpu, any_key: [u8; 16]) {
   expect save(vcpu, HostSecret(any_key))[..] == tagged(vcpu.id, parts(vcpu), any_key)
+}
+
+test "the current format hasn't changed" {
+  expect save(sample(), HostSecret(key))[..] == saved_by_v4
+  expect load(saved_by_v4, HostSecret(key)) == sample()
+  expect upgrade(saved_by_v1, HostSecret(key))[..] == upgraded_by_v4
 }
 
 test "snapshots from past versions still load" {
@@ -36,8 +44,7 @@ test "a version 1 snapshot keeps its frequency, and gets the fields that it lack
 
 test "a current snapshot that's loaded and saved again is the same bytes" {
   host = HostSecret(key)
-  snapshot = tagged(3, parts(sample()))
-  expect save(load(snapshot, host), host)[..] == snapshot
+  expect save(load(saved_by_v4, host), host)[..] == saved_by_v4
 }
 
 test "any mix of versions keeps what was saved, and gets defaults for the rest" (vcpu: Vcpu) {
