@@ -1,7 +1,7 @@
 // Times each call beside one SipHash of a whole snapshot, which is about the least that it can
 // cost.
 import siphash
-import vcpusnap { HostSecret }
+import vcpusnap { HostSecret, Msr, MsrList }
 import extra/timing
 
 const old_snapshot: [u8] = embed "../tests/golden/v1.snap"
@@ -18,10 +18,17 @@ fn main() {
   snapshots = timing.inputs(machine.map(vcpu => vcpusnap.save(vcpu, host)))
   old_snapshots = timing.inputs(List.filled(vcpu_count, copy old_snapshot))
 
+  // Looking for a repeated MSR costs the most when the list is full.
+  var busiest = copy first
+  busiest.control.msrs = MsrList(List.filled_by(256, i => Msr { index: 0x1000 + u32(i), value: 1 }))
+  full_snapshots = timing.inputs(List.filled(vcpu_count, vcpusnap.save(busiest, host)))
+
   report = timing.run((edit bench) => {
     bench.time("siphash", snapshots, snapshot => siphash.siphash(key, snapshot))
     bench.time("save", vcpus, vcpu => vcpusnap.save(vcpu, host))
     bench.time("load", snapshots, snapshot => vcpusnap.load(snapshot, host))
+    bench.time("load 256 MSRs", full_snapshots, snapshot => vcpusnap.load(snapshot, host))
+    bench.time("load from 1", old_snapshots, snapshot => vcpusnap.load(snapshot, host))
     bench.time("upgrade from 1", old_snapshots, snapshot => vcpusnap.upgrade(snapshot, host))
   })
 
