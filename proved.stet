@@ -1,16 +1,24 @@
 // Laws that involve several of the package's calls.
 import ./envelope { body_at, end, start, tag_matches, version_at }
-import ./vcpusnap { Control, General, HostSecret, Section, Timer, Vcpu, Vector }
+import ./sections/control
+import ./sections/general
+import ./sections/vector
+import ./vcpusnap { Control, General, HostSecret, Section, Timer, Vcpu, Vector, Versions }
 import ./vcpusnap { current_versions, load, power_on, save, upgrade, versions }
+import ./vcpusnap { is_upgraded_from, origins_of, write }
 
 // A vCPU comes back exactly as it was saved.
-pub proof fn reads_back(vcpu: Vcpu, host: HostSecret) { claim load(save(vcpu, host), host) == vcpu }
+pub proof fn reads_back(vcpu: Vcpu, host: HostSecret) {
+  claim load(save(vcpu, host), host) == vcpu
+
+  writes_read_back(vcpu, current_versions, host)
+}
 
 // A guest can't tell whether its snapshot was upgraded while it was stored.
 pub proof fn upgrade_keeps_registers(snapshot: [u8], host: HostSecret) {
   claim if upgrade(snapshot, host) returns upgraded { load(upgraded, host) == load(snapshot, host) }
 
-  if load(snapshot, host) returns vcpu { reads_back(vcpu, host) }
+  if load(snapshot, host) returns vcpu { writes_read_back(vcpu, origins_of(snapshot), host) }
 }
 
 // No section comes out of an upgrade at a lower version than it went in.
@@ -119,14 +127,18 @@ pub proof fn upgrade_hides_the_secret(one: [u8], host: HostSecret, two: [u8], ot
   claim if upgrade(one, host) fails refusal { upgrade(two, other) fails refusal }
 
   load_hides_the_secret(one, host, two, other)
-  if load(one, host) returns vcpu { saves_differ_only_in_tags(vcpu, host, other) }
+  same_sections(one, two)
+  prove origins_of(one) == origins_of(two)
+  if load(one, host) returns vcpu {
+    writes_differ_only_in_tags(vcpu, origins_of(one), host, other)
+  }
 }
 
 // The laws above aren't empty. One vCPU that's saved under any two secrets makes two such worlds.
 pub proof fn saves_are_alike(vcpu: Vcpu, host: HostSecret, other: HostSecret) {
   claim are_alike(save(vcpu, host)[..], host, save(vcpu, other)[..], other)
 
-  saves_differ_only_in_tags(vcpu, host, other)
+  writes_differ_only_in_tags(vcpu, current_versions, host, other)
 }
 
 // Whether two snapshots differ only in their tags, and the same ones match under their secrets.
@@ -149,10 +161,53 @@ spec fn is_in_a_tag(snapshot: [u8], at: Int) -> Bool {
 
 // ## Lemmas
 
-proof fn saves_differ_only_in_tags(vcpu: Vcpu, host: HostSecret, other: HostSecret) {
-  claim differ_only_in_tags(save(vcpu, host)[..], save(vcpu, other)[..])
+proof fn writes_read_back(vcpu: Vcpu, origins: Versions, host: HostSecret) {
+  require is_upgraded_from(origins, vcpu)
 
-  only_tags_depend_on_the_secret(vcpu, host, other)
+  claim load(write(vcpu, origins, host), host) == vcpu
+
+  snapshot = write(vcpu, origins, host)
+  loaded = load(snapshot, host)
+  one_general(body_at(snapshot[..], start(snapshot[..], :general)), loaded.general, vcpu.general)
+  one_control(body_at(snapshot[..], start(snapshot[..], :control)), loaded.control, vcpu.control)
+  one_vector(body_at(snapshot[..], start(snapshot[..], :vector)), loaded.vector, vcpu.vector)
+}
+
+// A body holds only one state.
+proof fn one_general(body: [u8], one: General, two: General) {
+  require general.holds(body, general.version, one), general.holds(body, general.version, two)
+
+  claim one == two
+}
+
+proof fn one_control(body: [u8], one: Control, two: Control) {
+  require control.holds(body, control.version, one), control.holds(body, control.version, two)
+
+  claim one == two
+}
+
+proof fn one_vector(body: [u8], one: Vector, two: Vector) {
+  require vector.holds(body, vector.version, one), vector.holds(body, vector.version, two)
+
+  claim one == two
+}
+
+proof fn writes_differ_only_in_tags(
+  vcpu: Vcpu,
+  origins: Versions,
+  host: HostSecret,
+  other: HostSecret,
+) {
+  require is_upgraded_from(origins, vcpu)
+
+  spec one = write(vcpu, origins, host)
+  spec two = write(vcpu, origins, other)
+  claim differ_only_in_tags(one[..], two[..])
+
+  prove one[..315] == two[..315]
+  prove one[323..3543] == two[323..3543]
+  prove one[3551..4180] == two[3551..4180]
+  prove one[4188..4222] == two[4188..4222]
 }
 
 // Tags don't overlap the header or any section's framing or body, so those are the same in both.

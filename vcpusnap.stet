@@ -158,7 +158,10 @@ internal fn write(vcpu: Vcpu, origins: Versions, host: HostSecret) -> [u8; snaps
 // the fields that it lacked get what `power_on` gives them. A refusal leaves nothing behind.
 pub fn load(snapshot: [u8], host: HostSecret) -> Vcpu fails Refusal {
   claim succeeds == (is_genuine(snapshot, host) and fits(snapshot))
-  claim if succeeds { holds(snapshot, result) }
+  claim if succeeds {
+    holds(snapshot, result) and is_upgraded_from(origins_of(snapshot), result)
+  }
+
   claim if fails refusal { first_fault(snapshot, host) == refusal }
   claim never allocates
 
@@ -189,7 +192,10 @@ fn read_origins(saved: Contents) -> Versions {
 pub fn upgrade(snapshot: [u8], host: HostSecret) -> [u8; snapshot_size] fails Refusal {
   claim succeeds == (is_genuine(snapshot, host) and fits(snapshot))
   claim if succeeds { has_versions(result[..], current_versions) }
-  claim if succeeds { origins_of(result[..]) == origins_of(snapshot) }
+  claim if succeeds {
+    result == write(load(snapshot, host), origins_of(snapshot), host)
+  }
+
   claim if fails refusal { first_fault(snapshot, host) == refusal }
   claim never allocates
 

@@ -102,6 +102,11 @@ pub fn encode(state: General, origin: u16) -> [u8; size] {
   store_segment(edit body, 278, state.ldtr)
   body[296] = state.run_state.code
   body.store_le16(297, origin)
+
+  prove every i in 0..16 { state.registers[i] == body.load_le64(8 * i) }
+  prove has_v2_fields(body[..], state)
+  prove has_v3_fields(body[..], state)
+  prove fits(body[..], version)
   body
 }
 
@@ -184,6 +189,7 @@ table run_state_of(code: u8) -> RunState? {
 
 fn store_segment(edit body: [u8], at: Size, segment: Segment) {
   require at + 18 <= body.size
+  claim has_segment(body, at, segment) and body[..at] == (old body)[..at]
 
   body.store_le16(at, segment.selector)
   body.store_le64(at + 2, segment.base)
@@ -204,6 +210,7 @@ fn load_segment(body: [u8], at: Size) -> Segment {
 
 fn store_without_base(edit body: [u8], at: Size, segment: SegmentWithoutBase) {
   require at + 10 <= body.size
+  claim has_without_base(body, at, segment) and body[..at] == (old body)[..at]
 
   body.store_le16(at, segment.selector)
   body.store_le32(at + 2, segment.limit)
