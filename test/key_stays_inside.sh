@@ -58,6 +58,7 @@ done
 compiles '_ = vcpusnap.versions("", host) catch _ { return }' || fail "$(cat check.log)"
 is_rejected not-public '_ = host.revealed_key()'
 is_rejected not-public '_ = host.tag("forged")'
+is_rejected not-listed '_ = vcpusnap.write(vcpusnap.power_on(0, 1), vcpusnap.current_versions, host)'
 is_rejected private-field '_ = reveal host.key'
 is_rejected private-field 'HostSecret { key } = host'
 is_rejected not-printable '_ = "{host}"'
