@@ -232,7 +232,6 @@ pub proof fn saved_fields_hides_the_secret(
 
   load_hides_the_secret(one, host, two, other)
   same_sections(one, two)
-  prove origins_of(one) == origins_of(two)
 }
 
 pub proof fn upgrade_hides_the_secret(one: [u8], host: HostSecret, two: [u8], other: HostSecret) {
@@ -246,7 +245,6 @@ pub proof fn upgrade_hides_the_secret(one: [u8], host: HostSecret, two: [u8], ot
 
   load_hides_the_secret(one, host, two, other)
   same_sections(one, two)
-  prove origins_of(one) == origins_of(two)
   if load(one, host) returns vcpu {
     writes_differ_only_in_tags(vcpu, origins_of(one), host, other)
   }

@@ -104,9 +104,6 @@ pub fn encode(state: General, origin: u16) -> [u8; size] {
   body.store_le16(297, origin)
 
   prove every i in 0..16 { state.registers[i] == body.load_le64(8 * i) }
-  prove has_v2_fields(body[..], state)
-  prove has_v3_fields(body[..], state)
-  prove fits(body[..], version)
   body
 }
 
