@@ -71,10 +71,16 @@ fn main() {
   snapshot = vcpusnap.save(vcpu, host)  // 4230 bytes, to store or send.
   resumed = vcpusnap.load(snapshot, host)
   Console.print("{resumed == vcpu}")  // true
+
+  // An older snapshot lacks some fields. Take those from your side file before you resume.
+  saved = vcpusnap.saved_fields(snapshot, host)
+  for field in vcpusnap.Field.all {
+    if not saved.has(field) { Console.print("{field.name} was never saved") }
+  }
 }
 ```
 
-That's a guest that has run, so it gives every field. If you leave one out, or a later version adds one, your program doesn't compile. But each vector register is std's `U128`, which takes a half that you leave out as 0, so give both `high` and `low`.
+That's a guest that has run, so it gives every field. If you leave one out, or a later version adds one, your program doesn't compile. But each vector register is std's `U128`, which takes a half that you leave out as 0, so give both `high` and `low`. An x87 register is its top 16 bits and its low 64. `fs` and `gs` have no base, since those are `fs_base` and `gs_base`. The run state is `:running`, `:halted` or `:waiting_for_startup`.
 
 Stet's errors don't name the fields of a package that `stet add` installed, so that error gives the line and the type, and `stet doc General` lists a type's fields. To have it name the missing field, copy vcpusnap.stet, envelope.stet, host_secret.stet and sections/ into a folder vcpusnap/ of your project instead. Then add `folder vcpusnap restricted` to your package.stet, which keeps the package's insides private, and write `import vcpusnap`.
 
@@ -83,13 +89,15 @@ For a CPU that hasn't run, call `vcpusnap.power_on(0, 2_400_000)`. You can take 
 | Call | What it does |
 |-|-|
 | `HostSecret(bytes)` | Seals a key, which has to be exactly 16 bytes. |
-| `power_on(id, tsc_khz)` | Returns a `Vcpu` that hasn't run, with that id and frequency. It has `rip` 0xfff0, `rflags` 2, `cr0` 0x60000010, `pat` 0x0007040600070406, `xcr0` 1, `mxcsr` 0x1f80, and zero in all else. |
-| `save(vcpu, host)` | Returns a snapshot at `current_versions`. |
+| `MsrList(entries)` | Makes a list of up to 256 MSRs, which `entries()` returns in the same order. |
+| `power_on(id, tsc_khz)` | Returns a `Vcpu` that hasn't run, with that id and frequency. It has `rip` 0xfff0, `rflags` 2, `cr0` 0x60000010, `pat` 0x0007040600070406, `xcr0` 1, `mxcsr` 0x1f80, the defaults below for the other fields that an upgrade adds, and zero in all else. |
+| `save(vcpu, host)` | Returns a snapshot at `current_versions`, in which every field counts as saved. |
 | `load(snapshot, host)` | Checks every tag, upgrades old sections and returns the `Vcpu`. |
-| `upgrade(snapshot, host)` | Does the same, and returns a current snapshot to keep. |
+| `upgrade(snapshot, host)` | Does the same, and returns a current snapshot to keep, which remembers the fields that were never saved. |
+| `saved_fields(snapshot, host)` | Refuses just what `load` does. The result's `has(field)` is true if that field was saved, and false if an upgrade filled it in. |
 | `versions(snapshot, host)` | Checks every tag, and returns each section's version, even one that's too new to load. |
 
-The last three fail with a `Refusal`, which prints as a sentence:
+The last four fail with a `Refusal`, which prints as a sentence:
 
 | Refusal | Meaning |
 |-|-|
@@ -97,40 +105,62 @@ The last three fail with a `Refusal`, which prints as a sentence:
 | `truncated(section)` | The bytes end before the section does, or its size was damaged. |
 | `bad_tag(section)` | It was altered, or saved under another secret. An altered id is blamed on `general`. A section from another snapshot may be blamed on the one after it. |
 | `too_new(section, version)` | It's genuine, but a newer host wrote it. |
-| `malformed(section)` | Its tag matches, but its kind, version or size isn't one that a host writes. |
+| `malformed(section)` | Its tag matches, but its kind, version, size or contents aren't what a host writes. That includes an unknown run state, and a list of MSRs that's at fault. |
 | `trailing_bytes` | Something follows the last section. |
+
+`MsrList(entries)` fails with an `MsrFault`, which gives the MSR index of the first entry at fault. So there's never such a list to save.
+
+| MsrFault | Meaning |
+|-|-|
+| `too_many(index)` | It's the 257th entry. |
+| `repeated(index)` | An earlier entry has that index. |
+| `has_own_field(index)` | It's 0x10 (`tsc`), 0x277 (`pat`), 0x6e0 (`tsc_deadline`), 0xc0000080 (`efer`), or 0xc0000100 to 0xc0000103 (`fs_base`, `gs_base`, `kernel_gs_base` and `tsc_aux`). |
+
+**An old snapshot of a 64-bit guest loads with power-on segments, which would crash it.** So ask `saved_fields` what to take from your side file. A `Field` is `:id` or the name of a section's field, such as `:cs`, `:fs_base` or `:x87`, and covers all of that field's parts. A value that was given counts as saved, even if it equals the power-on value. To rewrite a stored snapshot, use `upgrade`, since loading and saving it would count every field as saved.
 
 The demo resumes an old snapshot and refuses an altered one:
 
     stet build demo/main.stet -o tmp/demo && tmp/demo
 
-Saving or loading a vCPU takes about 0.7 µs on a recent Xeon, most of it in SipHash. bench/main.stet measures that.
+Saving or loading a vCPU takes about 3 µs on a recent Xeon, most of it in SipHash. With all 256 MSRs, a load takes about 20 µs, since it looks for repeats. bench/main.stet measures that.
 
 ## Versions and defaults
 | Section | Version | Fields that it added | Default in an upgrade | Body size |
 |-|-|-|-|-|
 | general | 1 | `registers` (16), `rip`, `rflags` | | 144 |
 | | 2 | `fs_base`, `gs_base`, `kernel_gs_base` | 0 | 168 |
+| | 3 | `cs`, `ds`, `es`, `fs`, `gs`, `ss`, `tr`, `ldtr` | Selector 0, base 0, limit 0xffff and attributes 0x93. But `cs` has selector 0xf000, base 0xffff0000 and attributes 0x9b, `tr` has attributes 0x8b, and `ldtr` 0x82. | |
+| | | `run_state`, the origin | `:running` | 299 |
 | control | 1 | `cr0`, `cr2`, `cr3`, `cr4`, `cr8`, `efer` | | 48 |
 | | 2 | `pat` | 0x0007040600070406 | 56 |
 | | 3 | `xcr0`, `pkru` | 1, 0 | 68 |
+| | 4 | `gdtr`, `idtr` | Base 0 and limit 0xffff | |
+| | | `dr0` to `dr3`, `dr6`, `dr7` | 0, but 0xffff0ff0 in `dr6` and 0x400 in `dr7` | |
+| | | `msrs`, the origin | Empty | 3212 |
 | vector | 1 | `xmm` (16) | | 256 |
 | | 2 | `mxcsr` | 0x1f80 | 260 |
 | | 3 | `ymm_high` (16) | 0 | 516 |
+| | 4 | `x87`, the origin | 0, but 0x037f in `control_word` | 621 |
 | timer | 1 | `tsc`, `tsc_khz` | | 12 |
 | | 2 | `tsc_deadline`, `tsc_aux` | 0 | 24 |
+| | 3 | The origin | | 26 |
 
-Each default is what `power_on` gives that field. A body has its fields in this order, little-endian and with no padding. `xmm` and `ymm_high` have 128-bit items, `pkru`, `mxcsr`, `tsc_khz` and `tsc_aux` have 32 bits, and the rest have 64. The framing is described at the top of envelope.stet.
+Each default is what `power_on` gives that field. A body has its fields in this order, little-endian and with no padding. `xmm` and `ymm_high` have 128-bit items, `pkru`, `mxcsr`, `tsc_khz` and `tsc_aux` have 32 bits, and the other numbers have 64. A record's parts are in the order and widths that its type declares, except that an x87 register has its low 64 bits first. The run state is a byte: 0 for running, 1 for halted and 2 for waiting. `msrs` is a 16-bit count and 256 slots, of which the unused ones have to be zero, so every snapshot is the same size. The framing is described at the top of envelope.stet.
+
+A section's *origin* is the version that it was first saved at, in 16 bits. `save` writes the current version there, and `upgrade` keeps the one that it found. The fields that were added after the origin were never saved, and the section is malformed unless they hold their defaults.
 
 A tag is a 64-bit SipHash-2-4 of its section and of the header or tag before it, so sections of different snapshots can't be mixed. Tags don't hide anything: whoever can read a snapshot can read the guest's registers.
 
 ## Limits
 - The processor is x86-64, and a snapshot holds only the fields above. You have to save the rest of its state yourself:
-  - segment selectors and descriptors, apart from the FS and GS bases, and GDTR, IDTR, LDTR and TR
-  - x87, MMX, AVX-512 and AMX registers, and any other XSAVE state that isn't above
-  - debug registers
-  - every MSR that isn't above, such as the MTRRs and those for SYSCALL and SYSENTER
-  - the interrupt controller, pending interrupts and exceptions, and whether the CPU is halted
+  - AVX-512 and AMX registers, and any other XSAVE state that isn't above
+  - any MSR that has no field and that you don't put in the list, which has room for 256
+  - the interrupt controller, pending interrupts and exceptions, and the blocking of interrupts and NMIs
+  - the page-directory pointers that a PAE guest has cached
+  - the state of system management mode and of nested virtualization
+  - the CPUID values that the guest sees
+- An earlier release's upgrade left no trace, so the fields that it filled in count as saved.
+- Earlier releases refuse this one's snapshots as too new.
 - A snapshot isn't tied to a machine or a moment, so a stale one or another machine's loads, and keeping track of that is the operator's job.
 - A snapshot loads only under the secret that saved it, and getting that to another host is the operator's job too.
 - Tags are 64-bit SipHash-2-4, so a forger's guess at one succeeds once in 2^64 tries.
@@ -138,24 +168,30 @@ A tag is a 64-bit SipHash-2-4 of its section and of the header or tag before it,
 - Wiping the key from memory is up to your program: put `must wipe memory` at its top to have memory zeroed when it's freed, including the bytes that you made the secret from.
 
 ## What's proved
-- A saved vCPU loads with identical values, including every bit of its vector registers.
-- `load` and `upgrade` accept exactly the snapshots that are correctly framed, whose four tags match, and whose sections each have a known version and its size. `versions` needs only the framing and the tags.
+- A saved vCPU loads with identical values, including every bit of its vector and x87 registers, and its MSRs in order.
+- `MsrList(entries)` accepts exactly the lists with no entry at fault, and keeps their order. Otherwise it gives the first such entry's index, and why.
+- No snapshot is written or loaded with an MSR that's listed twice, or that's listed and has a field of its own.
+- `load`, `upgrade` and `saved_fields` accept exactly the snapshots that are correctly framed, whose four tags match, and whose sections each have a known version and its size, with a run state, MSRs and origin that are allowed as above. `saved_fields` gives the refusal that `load` does. `versions` needs only the framing and the tags.
 - A tag matches only if it's the SipHash-2-4 of the bytes that it covers, under the very key that you gave.
 - `power_on` returns the id and frequency that you gave.
 - Each field that's loaded is the value in the snapshot, or the default above if its section's version lacked it. Each default is what `power_on` gives that field, whatever its id and frequency.
 - An upgrade takes each section to its current version and never lowers one, and what it returns loads as the same vCPU as the original does.
-- A refusal names the first fault in the framing or tags, reading from the front. Only if there's none does it name the first section that's too new or doesn't fit its version.
+- In an earlier release's snapshot, the fields that count as saved are exactly those that its sections' versions had. In what `save` writes, they all do. An upgrade keeps that answer, and upgrading again gives the same bytes.
+- A field that's reported as never saved loads with its power-on value.
+- A refusal names the first fault in the framing or tags, reading from the front. Only if there's none does it name the first section that's too new or malformed.
 - The secret affects no byte that `save` or `upgrade` writes but the four tags.
-- Besides those tags, all that `load`, `upgrade` and `versions` tell of the secret is whether a snapshot's tags match. Change the secret and the tags in any way that leaves the same ones matching, and you get the same vCPU, versions or refusal. So a near miss gets the same refusal as any other wrong tag.
+- Besides those tags, all that `load`, `upgrade`, `saved_fields` and `versions` tell of the secret is whether a snapshot's tags match. Change the secret and the tags in any way that leaves the same ones matching, and you get the same vCPU, saved fields, versions or refusal. So a near miss gets the same refusal as any other wrong tag.
 - No input makes a call panic or run forever.
 
 The proofs stop at what a call returns or fails with. They say nothing of how long it takes, or of copies of the key that stay in memory. And they take SipHash's strength on trust: that a tag doesn't give the key away, and that a guess at one succeeds once in 2^64 tries.
 
-The compiler enforces four more rules. A program has to give every field of a `Vcpu` and its four sections, or take it from another value with `..`. `load` can't change anything, and returns a whole vCPU or none, so a refusal leaves no partial state. No call can print, log or write a file. And `power_on`, `save`, `load`, `upgrade` and `versions` don't use the heap, though that's only checked in this package's own native build, and a JavaScript build does allocate.
+The compiler enforces four more rules. A program has to give every field of a `Vcpu` and its four sections, and all their parts, or take it from another value with `..`. `load` can't change anything, and returns a whole vCPU or none, so a refusal leaves no partial state. No call can print, log or write a file. And `MsrList`, `power_on`, `save`, `load`, `upgrade`, `saved_fields`, `has` and `versions` don't use the heap, though that's only checked in this package's own native build, and a JavaScript build does allocate.
 
 ## What's only tested
 - That the key stays inside the package. test/key_stays_inside.sh adds it to a new project, and checks that a caller can't open, print, compare or encode a `HostSecret`, or tag bytes of its own choosing. It also fails if the package offers any function that isn't on a reviewed list. The bytes that you made the secret from are still yours to protect.
-- That no field has a default for a caller to fall back on. test/every_field_is_required.sh leaves out each one in an importing project, and fails if the types have a field that it didn't try.
+- That no field has a default for a caller to fall back on. test/every_field_is_required.sh leaves out each one in an importing project, and fails if the types have a field that it didn't try, or that `Field` lacks.
+- That the last release refuses a new snapshot as too new. test/last_release_refuses_new_snapshots.sh runs that release, and is skipped without the git history.
+- That an `MsrList` prints, and goes through a caller's JSON, as its entries.
 - That `power_on` gives `rip`, `rflags`, `cr0` and the other fields of version 1 the values above.
 - That altering a snapshot makes a tag fail, for every single flipped bit, for mixed sections and for other secrets. In general that rests on SipHash.
 - That a near miss takes the same path through the code as any other wrong tag, so that a forger has no branch to time. test/wrong_tags_look_alike.sh counts the branches of a JavaScript build, for each wrong bit of a tag or the key. It's skipped without `nodejs`, and nothing checks the machine code.

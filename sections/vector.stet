@@ -1,4 +1,5 @@
-// The schema of the vector section. Fields are stored in the order that they're declared.
+// The schema of the vector section. Fields are stored in the order that they're declared,
+// and then the section's origin, which is the version that it was first saved at.
 
 import u128 { U128 }
 import ../envelope { Refusal, Verified }
