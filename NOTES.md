@@ -1,26 +1,26 @@
 # Notes
 
 ## Open questions
-None.
+- Should an operator be able to roll back a guest that uses the state which the previous release has no place for? That's the segments, run state, descriptor tables, debug registers, MSR list and x87 state. Dropping any of it would break rule 1, so `roll_back` refuses unless it's all at its power-on values. That refuses nearly every guest that has run and was then saved by this release. An upgraded snapshot of an earlier release is never refused for this.
 
 ## Rules that must always hold
-1. A vCPU comes back with exactly the register values that it was saved with, down to all 128 bits of each vector register and all 80 of each x87 register, and with its MSRs in order.
-2. A section whose tag doesn't match is never loaded or upgraded.
+1. A vCPU comes back with exactly the register values that it was saved with, down to all 128 bits of each vector register and all 80 of each x87 register, and with its MSRs in order. So a snapshot isn't rolled back if that would lose one of them.
+2. A section whose tag doesn't match is never loaded, upgraded or rolled back.
 3. A load that's refused leaves no partial state behind, and no input crashes it.
 4. An upgrade never lowers a section's version.
 5. An upgrade keeps every value that was saved, and every field that it adds holds what `power_on` gives that field. Those values are the declared defaults.
 6. The host secret never appears in a snapshot, in printed output or in an error. A refusal tells nothing of it but whether a tag matched, either by what it says or by the branches that lead to it.
-7. No caller can read the key back from a `HostSecret`, or have it tag anything but a snapshot that `save` or `upgrade` writes.
+7. No caller can read the key back from a `HostSecret`, or have it tag anything but a snapshot that `save`, `upgrade` or `roll_back` writes.
 8. Every value that `save` writes is one that the caller gave, or took from another value on purpose. So no field of a `Vcpu`, or of any record of ours inside one, has a default of its own, and a program that leaves one out doesn't compile.
 9. A snapshot that an earlier release wrote loads with all the values that it had then.
-10. An earlier release refuses every snapshot that this one writes as too new.
-11. A field is reported as never saved exactly when this release fills it in, however often the snapshot is upgraded afterwards. Tags protect that answer as they do the registers.
+10. An earlier release refuses every snapshot that `save` or `upgrade` writes as too new. The previous release loads every one that `roll_back` gives.
+11. A field is reported as never saved exactly when this release fills it in, however often the snapshot is upgraded or rolled back afterwards. So a section is never rolled back to a version that's newer than the one it was first saved at. Tags protect that answer as they do the registers.
 12. No snapshot is written or loaded with two values for one MSR, whether both are in the list or one has a field of its own.
 13. No call uses the heap.
 
 ## Other rules
 - Register values aren't judged. One that a processor would reject is saved and loaded as it is.
-- A snapshot is only ever written at the current versions, so a machine can't move back to an older host.
 - If a snapshot has several faults, the first one in its framing or tags is reported before any about a version. Framing covers the header, a section that's cut short or of the wrong kind, and trailing bytes. A section's tag is checked before its kind.
 - If several genuine sections are too new or malformed, the first one that's stored is reported.
+- `roll_back` reports anything that `load` refuses before any state that it would lose. If several sections would lose some, it names the first one that's stored.
 - A 257th MSR fails for being one too many, even if its index is also repeated or has a field of its own.
