@@ -72,6 +72,17 @@ pub fn Verified.refusal(self, newest: u16) -> Refusal {
   if @version > newest { :too_new(@section, @version) } else { :malformed(@section) }
 }
 
+// A section that's yet to be framed and tagged.
+pub data Untagged { version: u16, body: [u8] }
+
+// Returns the section as it was at an older version, whose body had that size. A version only ever
+// appends to the body of the one before it.
+pub fn Verified.cut_back(self, version: u16, size: Size) -> Untagged {
+  require size <= @body.size
+
+  Untagged { version, body: @body[..size] }
+}
+
 // A snapshot whose tags have all matched.
 pub data Contents {
   id: u32,

@@ -86,8 +86,27 @@ pub const current_versions: Versions = Versions {
 
 const bodies_size = general.size + control.size + vector.size + timer.size
 
-// The size in bytes of every snapshot that this version writes.
+// The size in bytes of every snapshot that `save` or `upgrade` writes.
 pub const snapshot_size = envelope.header_size + 4 * envelope.section_overhead + bodies_size
+
+const previous_bodies_size = general.v2_size + control.v3_size + vector.v3_size + timer.v2_size
+const previous_size = envelope.header_size + 4 * envelope.section_overhead + previous_bodies_size
+
+// A snapshot for the previous release. Its size depends on its sections' versions, so it's the
+// front of an array, which needs no heap.
+pub type RolledBack { buffer: [u8; previous_size], size: Size } where size <= previous_size
+
+// Returns the snapshot, to store or send.
+pub fn RolledBack.bytes(self) -> [u8] { @buffer[..@size] }
+
+// A section has state that the previous release has no place for. It's safe to log.
+pub data WouldLoseState { section: Section }
+
+WouldLoseState is Shown {
+  fn text(self) -> Text {
+    "the {@section.name} section has state that the previous release can't hold"
+  }
+}
 
 // Returns a CPU that hasn't run, whose time-stamp counter counts at `tsc_khz`.
 pub fn power_on(id: u32, tsc_khz: u32) -> Vcpu {
@@ -201,6 +220,32 @@ pub fn upgrade(snapshot: [u8], host: HostSecret) -> [u8; snapshot_size] fails Re
 
   saved = envelope.verify(snapshot, host)
   write(decode(saved), read_origins(saved), host)
+}
+
+// Rewrites a snapshot so that the previous release loads it. A section that was first saved at a
+// version which that release reads goes back to that version, so a field that was never saved still
+// counts as that. It refuses whatever `load` does, and then a vCPU that would lose state.
+pub fn roll_back(snapshot: [u8], host: HostSecret) -> RolledBack fails Refusal | WouldLoseState {
+  claim never allocates
+
+  saved = envelope.verify(snapshot, host)
+  vcpu = decode(saved)
+  old_general = general.rolled_back(saved.general, vcpu.general)
+    else fail WouldLoseState { section: :general }
+  old_control = control.rolled_back(saved.control, vcpu.control)
+    else fail WouldLoseState { section: :control }
+  old_vector = vector.rolled_back(saved.vector, vcpu.vector)
+    else fail WouldLoseState { section: :vector }
+  old_timer = timer.rolled_back(saved.timer)
+
+  var out = [u8(0); previous_size]
+  var at: Size = envelope.header_size
+  write_header(edit out, saved.id)
+  write_section(edit out, edit at, :general, old_general.version, old_general.body, host)
+  write_section(edit out, edit at, :control, old_control.version, old_control.body, host)
+  write_section(edit out, edit at, :vector, old_vector.version, old_vector.body, host)
+  write_section(edit out, edit at, :timer, old_timer.version, old_timer.body, host)
+  RolledBack { buffer: out, size: at }
 }
 
 // Tells which fields were saved, and which hold what `power_on` gives them only because an upgrade

@@ -1,14 +1,14 @@
 // The schema of the control section. Fields are stored in the order that they're declared,
 // and then the section's origin, which is the version that it was first saved at.
 
-import ../envelope { Refusal, Verified }
+import ../envelope { Refusal, Untagged, Verified }
 import ./msrs { Msr, MsrList }
 
 pub const version = 4
 pub const size = 3212
 const v1_size = 48
 const v2_size = 56
-const v3_size = 68
+pub const v3_size = 68
 
 // Where the global or the interrupt descriptor table is.
 pub data DescriptorTable { base: u64, limit: u16 }
@@ -137,6 +137,18 @@ pub fn origin(saved: Verified) -> u16 {
   claim if fits(saved.body, saved.version) { result == origin_of(saved.body, saved.version) }
 
   saved.body.le16(3210) else saved.version
+}
+
+// Returns the section for the previous release, or none if that would lose some of its state.
+pub fn rolled_back(saved: Verified, state: Control) -> Untagged? {
+  proved require holds(saved.body, saved.version, state)
+
+  match origin(saved) {
+    1 => saved.cut_back(1, v1_size)
+    2 => saved.cut_back(2, v2_size)
+    _ if state == read_v3(saved.body).upgraded() => saved.cut_back(3, v3_size)
+    else => none
+  }
 }
 
 // Whether the origin is a version, and the state is what an upgrade from it gives.

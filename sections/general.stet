@@ -1,12 +1,12 @@
 // The schema of the general section. Fields are stored in the order that they're declared,
 // and then the section's origin, which is the version that it was first saved at.
 
-import ../envelope { Refusal, Verified }
+import ../envelope { Refusal, Untagged, Verified }
 
 pub const version = 3
 pub const size = 299
 const v1_size = 144
-const v2_size = 168
+pub const v2_size = 168
 
 // A segment register, with the descriptor that the processor has cached for it.
 pub data Segment { selector: u16, base: u64, limit: u32, attributes: u32 }
@@ -125,6 +125,17 @@ pub fn origin(saved: Verified) -> u16 {
   claim if fits(saved.body, saved.version) { result == origin_of(saved.body, saved.version) }
 
   saved.body.le16(297) else saved.version
+}
+
+// Returns the section for the previous release, or none if that would lose some of its state.
+pub fn rolled_back(saved: Verified, state: General) -> Untagged? {
+  proved require holds(saved.body, saved.version, state)
+
+  match origin(saved) {
+    1 => saved.cut_back(1, v1_size)
+    _ if state == read_v2(saved.body).upgraded() => saved.cut_back(2, v2_size)
+    else => none
+  }
 }
 
 // Whether the origin is a version, and the state is what an upgrade from it gives.

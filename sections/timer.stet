@@ -1,12 +1,12 @@
 // The schema of the timer section. Fields are stored in the order that they're declared,
 // and then the section's origin, which is the version that it was first saved at.
 
-import ../envelope { Refusal, Verified }
+import ../envelope { Refusal, Untagged, Verified }
 
 pub const version = 3
 pub const size = 26
 const v1_size = 12
-const v2_size = 24
+pub const v2_size = 24
 
 pub data Timer {
   tsc: u64,      // The time-stamp counter, as the guest sees it.
@@ -53,6 +53,13 @@ pub fn origin(saved: Verified) -> u16 {
   claim if fits(saved.body, saved.version) { result == origin_of(saved.body, saved.version) }
 
   saved.body.le16(24) else saved.version
+}
+
+// Returns the section for the previous release, which has a place for every field.
+pub fn rolled_back(saved: Verified) -> Untagged {
+  proved require fits(saved.body, saved.version)
+
+  if origin(saved) == 1 { saved.cut_back(1, v1_size) } else { saved.cut_back(2, v2_size) }
 }
 
 // Whether the origin is a version, and the state is what an upgrade from it gives.

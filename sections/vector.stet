@@ -2,13 +2,13 @@
 // and then the section's origin, which is the version that it was first saved at.
 
 import u128 { U128 }
-import ../envelope { Refusal, Verified }
+import ../envelope { Refusal, Untagged, Verified }
 
 pub const version = 4
 pub const size = 621
 const v1_size = 256
 const v2_size = 260
-const v3_size = 516
+pub const v3_size = 516
 
 const bank_size = 256
 
@@ -100,6 +100,18 @@ pub fn origin(saved: Verified) -> u16 {
   claim if fits(saved.body, saved.version) { result == origin_of(saved.body, saved.version) }
 
   saved.body.le16(619) else saved.version
+}
+
+// Returns the section for the previous release, or none if that would lose some of its state.
+pub fn rolled_back(saved: Verified, state: Vector) -> Untagged? {
+  proved require holds(saved.body, saved.version, state)
+
+  match origin(saved) {
+    1 => saved.cut_back(1, v1_size)
+    2 => saved.cut_back(2, v2_size)
+    _ if state == read_v3(saved.body).upgraded() => saved.cut_back(3, v3_size)
+    else => none
+  }
 }
 
 // Whether the origin is a version, and the state is what an upgrade from it gives.

@@ -23,10 +23,15 @@ pub type SavedFields { origins: Versions }
 pub fn SavedFields.has(self, field: Field) -> Bool
 pub const current_versions: Versions = Versions {
 pub const snapshot_size = envelope.header_size + 4 * envelope.section_overhead + bodies_size
+pub type RolledBack { buffer: [u8; previous_size], size: Size } where size <= previous_size
+pub fn RolledBack.bytes(self) -> [u8]
+pub data WouldLoseState { section: Section }
+WouldLoseState is Shown
 pub fn power_on(id: u32, tsc_khz: u32) -> Vcpu
 pub fn save(vcpu: Vcpu, host: HostSecret) -> [u8; snapshot_size]
 pub fn load(snapshot: [u8], host: HostSecret) -> Vcpu fails Refusal
 pub fn upgrade(snapshot: [u8], host: HostSecret) -> [u8; snapshot_size] fails Refusal
+pub fn roll_back(snapshot: [u8], host: HostSecret) -> RolledBack fails Refusal | WouldLoseState
 pub fn saved_fields(snapshot: [u8], host: HostSecret) -> SavedFields fails Refusal
 pub fn versions(snapshot: [u8], host: HostSecret) -> Versions fails Refusal
 pub type HostSecret { key: Hidden<[u8; key_size]> }

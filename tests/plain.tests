@@ -14,6 +14,9 @@ pub type Versions = [u16; 4]
 
 pub const newest: Versions = [3, 4, 4, 3]
 
+// The newest that the previous release reads.
+pub const previous: Versions = [2, 3, 3, 2]
+
 // Returns the sections of a vCPU, before they're framed and tagged. `origins` are the versions that
 // they were first saved at, which only the newest versions store.
 pub fn parts(vcpu: Vcpu, versions: Versions = newest, origins: Versions = newest) -> List<Part> {

@@ -1,5 +1,5 @@
 // Which refusal is given when a snapshot has more than one fault.
-import vcpusnap { HostSecret, Refusal, Section, load, saved_fields, upgrade, versions }
+import vcpusnap { HostSecret, Refusal, Section, load, roll_back, saved_fields, upgrade, versions }
 import ./plain { key, parts, sample, tagged }
 
 type Fault = sound | altered | wrong_kind | altered_wrong_kind | newer | wrong_size
@@ -77,6 +77,13 @@ test "every mix of faults is reported by the first in its framing or tags, or el
         expect refusal(() => upgrade(snapshot, host)) == all.first()
         expect refusal(() => saved_fields(snapshot, host)) == all.first()
         expect refusal(() => versions(snapshot, host)) == framing.first()
+
+        // The sample would lose state too, which is reported last.
+        if all.first() is some(first) {
+          expect roll_back(snapshot, host) fails Refusal(found) and found == first
+        } else {
+          expect roll_back(snapshot, host) fails vcpusnap.WouldLoseState { section: :general }
+        }
       }
     }
   }

@@ -1,0 +1,172 @@
+// Rewriting a snapshot for the previous release.
+import u128
+import vcpusnap { Field, HostSecret, Msr, MsrList, Refusal, Section, Vcpu, Versions }
+import vcpusnap { WouldLoseState, load, power_on, roll_back, save, saved_fields, upgrade, versions }
+import ./plain { all_versions, key, newest, parts, previous, sample, tagged, with_defaults }
+
+const saved_by_v1: [u8] = embed "golden/v1.snap"
+const saved_by_v2: [u8] = embed "golden/v2.snap"
+const saved_by_v3: [u8] = embed "golden/v3.snap"
+
+fn rolled_back(snapshot: [u8], secret_key: [u8; 16] = key) -> List<u8> {
+  copy roll_back(snapshot, HostSecret(secret_key)).bytes()
+}
+
+fn upgraded(snapshot: [u8]) -> List<u8> { copy upgrade(snapshot, HostSecret(key))[..] }
+
+fn guest() -> Vcpu {
+  var vcpu = power_on(3, 2_400_000)
+  vcpu.general.rip = 0xffff_ffff_8100_0000
+  vcpu.general.fs_base = 0x7f00_1234_5740
+  vcpu.control.xcr0 = 7
+  vcpu.vector.ymm_high[15] = u128.max_value
+  vcpu.timer.tsc_deadline = 11_400_000
+  vcpu
+}
+
+// What the previous release saves for that guest.
+fn original() -> List<u8> { tagged(3, parts(guest(), previous)) }
+
+test "an upgraded snapshot comes back as the bytes that it began as" {
+  expect (original().size, upgraded(original()).size) == (848, 4230)
+  expect rolled_back(upgraded(original())) == original()
+  expect load(rolled_back(upgraded(original())), HostSecret(key)) == guest()
+}
+
+test "a snapshot that was never upgraded comes back unchanged, and can still be upgraded" {
+  expect rolled_back(original()) == original()
+  expect upgraded(rolled_back(original())) == upgraded(original())
+}
+
+test "each earlier release's snapshot comes back as it was, upgraded or not" {
+  for snapshot in [saved_by_v1, saved_by_v2, saved_by_v3] {
+    expect rolled_back(snapshot) == snapshot
+    expect rolled_back(upgraded(snapshot)) == snapshot
+  }
+}
+
+test "a power-on vCPU that this release saved becomes what the previous one saves" {
+  host = HostSecret(key)
+  var vcpu = power_on(1, 2_400_000)
+  vcpu.general.registers[0] = 5
+  snapshot = rolled_back(save(vcpu, host))
+  expect snapshot.size == 848
+  expect versions(snapshot, host) == Versions { general: 2, control: 3, vector: 3, timer: 2 }
+  expect snapshot == tagged(1, parts(vcpu, previous))
+}
+
+test "any mix of versions goes back to its origins, or the newest that the previous release reads" (
+  any_vcpu: Vcpu,
+  any_key: [u8; 16],
+) {
+  host = HostSecret(any_key)
+  vcpu = with_defaults(any_vcpu, previous)
+  for saved_at in all_versions() {
+    var target = copy saved_at
+    for i in 0..4 { target[i] = min(saved_at[i], previous[i]) }
+    snapshot = tagged(vcpu.id, parts(vcpu, saved_at), any_key)
+    expected = tagged(vcpu.id, parts(vcpu, target), any_key)
+    expect rolled_back(snapshot, any_key) == expected
+    expect rolled_back(upgrade(snapshot, host), any_key) == expected
+  }
+}
+
+test "a field that an upgrade filled in never comes to count as saved" {
+  host = HostSecret(key)
+  snapshot = tagged(3, parts(with_defaults(sample(), previous), each(all_versions())))
+  before = saved_fields(snapshot, host)
+  after = saved_fields(upgraded(rolled_back(upgraded(snapshot))), host)
+  had_a_place = saved_fields(saved_by_v3, host)
+  for field in Field.all {
+    expect after.has(field) == (before.has(field) and had_a_place.has(field))
+  }
+}
+
+// ## State that the previous release has no place for
+
+test "a guest that has run isn't rolled back, and the first section at fault is named" {
+  host = HostSecret(key)
+  expect rolled_back(save(sample(), host)) fails WouldLoseState { section: :general }
+  expect rolled_back(save(with_defaults(sample(), [2, 4, 4, 3]), host)) fails WouldLoseState {
+    section: :control,
+  }
+
+  expect rolled_back(save(with_defaults(sample(), [2, 3, 4, 3]), host)) fails WouldLoseState {
+    section: :vector,
+  }
+}
+
+test "no bit of the new state is ever dropped" {
+  section: Section = each(:general, :control, :vector)
+  at = Int(section)
+  var sections = parts(guest())
+
+  // The control section's list of MSRs starts at 136, and the other bodies end with their origins.
+  end = if section is :control { 136 } else { sections[at].body.size - 2 }
+  bit = u8(1) << each(0..8)
+  for added in parts(guest(), previous)[at].body.size..end {
+    sections[at].body[added] ^= bit
+    if section is :general and added == 296 and bit > 2 {
+      expect rolled_back(tagged(3, sections)) fails :malformed(:general)  // It's no run state.
+    } else {
+      expect rolled_back(tagged(3, sections)) fails WouldLoseState(lost) and lost.section == section
+    }
+
+    sections[at].body[added] ^= bit
+  }
+}
+
+test "no MSR is ever dropped, even one that's all zeros" {
+  var vcpu = guest()
+  vcpu.control.msrs =
+    MsrList(List.filled_by(each(1, 256), i => Msr { index: u32(i) << 16, value: 0 }))
+  expect rolled_back(save(vcpu, HostSecret(key))) fails WouldLoseState { section: :control }
+}
+
+expect "{WouldLoseState { section: :vector }}"
+  == "the vector section has state that the previous release can't hold"
+
+// ## What loading refuses
+
+test "a flipped bit of the x87 control word is refused, though a rollback would leave it out" {
+  var snapshot = upgraded(original())
+  control_word = 3551 + 8 + 596
+  expect snapshot.load_le16(control_word) == 0x037f
+  snapshot[control_word] ^= 1
+  expect rolled_back(snapshot) fails :bad_tag(:vector)
+}
+
+test "another secret can't roll a snapshot back" (other_key: [u8; 16]) {
+  if other_key == key { return }
+  expect rolled_back(upgraded(original()), other_key) fails :bad_tag(:general)
+  expect rolled_back(original(), other_key) fails :bad_tag(:general)
+}
+
+test "altering any byte of a snapshot, old or new, gets the refusal that loading gives" {
+  var snapshot = each(original(), upgraded(original()))
+  for at in 0..snapshot.size {
+    snapshot[at] ^= 1
+    expect load(snapshot, HostSecret(key)) fails expected
+      and rolled_back(snapshot) fails Refusal(found)
+      and found == expected
+    snapshot[at] ^= 1
+  }
+}
+
+test "a snapshot that's a byte short or a byte long is refused" {
+  snapshot = upgraded(original())
+  expect rolled_back(snapshot[..snapshot.size - 1]) fails :truncated(:timer)
+  expect rolled_back(snapshot + [0]) fails :trailing_bytes
+}
+
+test "a genuine section that's too new is refused" {
+  var sections = parts(guest())
+  sections[1].version = 5
+  expect rolled_back(tagged(3, sections)) fails :too_new(:control, 5)
+}
+
+test "a genuine section with a run state of 3 is refused" {
+  var sections = parts(guest(), origins: each(previous, newest))
+  sections[0].body[296] = 3
+  expect rolled_back(tagged(3, sections)) fails :malformed(:general)
+}
