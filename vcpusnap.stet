@@ -10,7 +10,8 @@ pub module
 must not panic
 must terminate
 
-import ./envelope { Contents, body_at, is_genuine, start, version_at, write_header, write_section }
+import ./envelope { Contents, Untagged, write_header, write_section }
+import ./envelope { body_at, is_genuine, start, version_at }
 import ./host_secret
 import ./sections/control
 import ./sections/fields
@@ -226,6 +227,18 @@ pub fn upgrade(snapshot: [u8], host: HostSecret) -> [u8; snapshot_size] fails Re
 // version which that release reads goes back to that version, so a field that was never saved still
 // counts as that. It refuses whatever `load` does, and then a vCPU that would lose state.
 pub fn roll_back(snapshot: [u8], host: HostSecret) -> RolledBack fails Refusal | WouldLoseState {
+  claim if load(snapshot, host) fails refusal { fails Refusal(same) and same == refusal }
+  claim if load(snapshot, host) returns vcpu {
+    match first_with_new_state(vcpu) {
+      some(section) => fails WouldLoseState(lost) and lost.section == section
+      none => succeeds and holds(result.bytes(), vcpu)
+    }
+  }
+
+  claim if succeeds {
+    is_genuine(result.bytes(), host) and is_cut_back(snapshot, result.bytes())
+  }
+
   claim never allocates
 
   saved = envelope.verify(snapshot, host)
@@ -237,14 +250,29 @@ pub fn roll_back(snapshot: [u8], host: HostSecret) -> RolledBack fails Refusal |
   old_vector = vector.rolled_back(saved.vector, vcpu.vector)
     else fail WouldLoseState { section: :vector }
   old_timer = timer.rolled_back(saved.timer)
+  write_previous(saved.id, [old_general, old_control, old_vector, old_timer], host)
+}
+
+// Frames and tags four sections, which are given in the order that they're stored.
+fn write_previous(id: u32, sections: [Untagged; 4], host: HostSecret) -> RolledBack {
+  proved require sections[0].body.size
+      + sections[1].body.size
+      + sections[2].body.size
+      + sections[3].body.size
+    <= previous_bodies_size
+  claim is_genuine(result.bytes(), host) and result.bytes().le32(4) == id
+  claim has_section(result.bytes(), :general, sections[0])
+  claim has_section(result.bytes(), :control, sections[1])
+  claim has_section(result.bytes(), :vector, sections[2])
+  claim has_section(result.bytes(), :timer, sections[3])
 
   var out = [u8(0); previous_size]
   var at: Size = envelope.header_size
-  write_header(edit out, saved.id)
-  write_section(edit out, edit at, :general, old_general.version, old_general.body, host)
-  write_section(edit out, edit at, :control, old_control.version, old_control.body, host)
-  write_section(edit out, edit at, :vector, old_vector.version, old_vector.body, host)
-  write_section(edit out, edit at, :timer, old_timer.version, old_timer.body, host)
+  write_header(edit out, id)
+  write_section(edit out, edit at, :general, sections[0].version, sections[0].body, host)
+  write_section(edit out, edit at, :control, sections[1].version, sections[1].body, host)
+  write_section(edit out, edit at, :vector, sections[2].version, sections[2].body, host)
+  write_section(edit out, edit at, :timer, sections[3].version, sections[3].body, host)
   RolledBack { buffer: out, size: at }
 }
 
@@ -339,6 +367,33 @@ internal spec fn is_upgraded_from(first: Versions, vcpu: Vcpu) -> Bool {
     and control.has_defaults_after(first.control, vcpu.control)
     and vector.has_defaults_after(first.vector, vcpu.vector)
     and timer.has_defaults_after(first.timer, vcpu.timer)
+}
+
+// The first section in which a field that the previous release lacks isn't at its default.
+internal spec fn first_with_new_state(vcpu: Vcpu) -> Section? {
+  if not general.has_defaults_after(2, vcpu.general) { return :general }
+  if not control.has_defaults_after(3, vcpu.control) { return :control }
+  if not vector.has_defaults_after(3, vcpu.vector) { return :vector }
+  none
+}
+
+// Whether each section of `older` is the front of the snapshot's. Its version is the origin, or the
+// newest that the previous release reads if that's older.
+spec fn is_cut_back(snapshot: [u8], older: [u8]) -> Bool {
+  first = origins_of(snapshot)
+  older.le32(4) == snapshot.le32(4)
+    and version(older, :general) == min(first.general, 2)
+    and version(older, :control) == min(first.control, 3)
+    and version(older, :vector) == min(first.vector, 3)
+    and version(older, :timer) == min(first.timer, 2)
+    and body(snapshot, :general).starts_with(body(older, :general))
+    and body(snapshot, :control).starts_with(body(older, :control))
+    and body(snapshot, :vector).starts_with(body(older, :vector))
+    and body(snapshot, :timer).starts_with(body(older, :timer))
+}
+
+spec fn has_section(snapshot: [u8], section: Section, expected: Untagged) -> Bool {
+  version(snapshot, section) == expected.version and body(snapshot, section) == expected.body
 }
 
 spec fn has_versions(snapshot: [u8], expected: Versions) -> Bool {

@@ -142,6 +142,12 @@ pub fn origin(saved: Verified) -> u16 {
 // Returns the section for the previous release, or none if that would lose some of its state.
 pub fn rolled_back(saved: Verified, state: Control) -> Untagged? {
   proved require holds(saved.body, saved.version, state)
+  claim (result is not none) == has_defaults_after(3, state)
+  claim if result is some(older) {
+    older.version == min(origin_of(saved.body, saved.version), 3)
+      and saved.body.starts_with(older.body)
+      and holds(older.body, older.version, state)
+  }
 
   match origin(saved) {
     1 => saved.cut_back(1, v1_size)

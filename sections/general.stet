@@ -130,6 +130,12 @@ pub fn origin(saved: Verified) -> u16 {
 // Returns the section for the previous release, or none if that would lose some of its state.
 pub fn rolled_back(saved: Verified, state: General) -> Untagged? {
   proved require holds(saved.body, saved.version, state)
+  claim (result is not none) == has_defaults_after(2, state)
+  claim if result is some(older) {
+    older.version == min(origin_of(saved.body, saved.version), 2)
+      and saved.body.starts_with(older.body)
+      and holds(older.body, older.version, state)
+  }
 
   match origin(saved) {
     1 => saved.cut_back(1, v1_size)

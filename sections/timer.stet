@@ -58,6 +58,8 @@ pub fn origin(saved: Verified) -> u16 {
 // Returns the section for the previous release, which has a place for every field.
 pub fn rolled_back(saved: Verified) -> Untagged {
   proved require fits(saved.body, saved.version)
+  claim result.version == min(origin_of(saved.body, saved.version), 2)
+  claim saved.body.starts_with(result.body) and fits(result.body, result.version)
 
   if origin(saved) == 1 { saved.cut_back(1, v1_size) } else { saved.cut_back(2, v2_size) }
 }
