@@ -2,10 +2,12 @@
 import ./envelope { body_at, end, start, tag_matches, version_at }
 import ./sections/control
 import ./sections/general
+import ./sections/timer
 import ./sections/vector
 import ./vcpusnap { Control, Field, General, HostSecret, Section, Timer, Vcpu, Vector, Versions }
 import ./vcpusnap { current_versions, load, power_on, save, saved_fields, upgrade, versions }
-import ./vcpusnap { is_upgraded_from, origins_of, write }
+import ./vcpusnap { Refusal, WouldLoseState, roll_back }
+import ./vcpusnap { body, holds, is_upgraded_from, origins_of, version, write }
 
 // A vCPU comes back exactly as it was saved.
 pub proof fn reads_back(vcpu: Vcpu, host: HostSecret) {
@@ -194,6 +196,76 @@ spec fn was_filled_in(field: Field, vcpu: Vcpu, fresh: Vcpu) -> Bool {
   }
 }
 
+// ## Rolling back
+
+// What the previous release's `load` was proved to accept. Its framing and tags are the same.
+spec fn previous_release_loads(snapshot: [u8], host: HostSecret) -> Bool {
+  envelope.is_genuine(snapshot, host)
+    and shape(snapshot, :general) is (1, 144) | (2, 168)
+    and shape(snapshot, :control) is (1, 48) | (2, 56) | (3, 68)
+    and shape(snapshot, :vector) is (1, 256) | (2, 260) | (3, 516)
+    and shape(snapshot, :timer) is (1, 12) | (2, 24)
+}
+
+// A section's version, and the size of its body.
+spec fn shape(snapshot: [u8], section: Section) -> (u16, Int) {
+  (version(snapshot, section), body(snapshot, section).size)
+}
+
+pub proof fn previous_release_loads_every_rollback(snapshot: [u8], host: HostSecret) {
+  claim if roll_back(snapshot, host) returns older { previous_release_loads(older.bytes(), host) }
+}
+
+// Nothing gets fresh tags unless all four of its own match.
+pub proof fn only_genuine_snapshots_roll_back(snapshot: [u8], host: HostSecret) {
+  claim if roll_back(snapshot, host) returns _ { envelope.is_genuine(snapshot, host) }
+}
+
+// A guest can't tell whether its snapshot was rolled back, or upgraded again after that.
+pub proof fn roll_back_keeps_registers(snapshot: [u8], host: HostSecret) {
+  claim if roll_back(snapshot, host) returns older {
+    load(older.bytes(), host) == load(snapshot, host)
+      and load(upgrade(older.bytes(), host), host) == load(snapshot, host)
+  }
+
+  if roll_back(snapshot, host) returns older {
+    one_vcpu(older.bytes(), load(older.bytes(), host), load(snapshot, host))
+    upgrade_keeps_registers(older.bytes(), host)
+  }
+}
+
+// A field that an upgrade filled in never comes to count as saved. One that was saved still does,
+// if the previous release has it.
+pub proof fn roll_back_keeps_saved_fields(snapshot: [u8], host: HostSecret, field: Field) {
+  spec is_new = field is :cs | :ds | :es | :fs | :gs | :ss | :tr | :ldtr | :run_state
+    or field is :gdtr | :idtr | :dr0 | :dr1 | :dr2 | :dr3 | :dr6 | :dr7 | :msrs | :x87
+
+  claim if roll_back(snapshot, host) returns older {
+    saved_fields(older.bytes(), host).has(field)
+      == (saved_fields(snapshot, host).has(field) and not is_new)
+  }
+}
+
+// So a mixed store can be rolled back, and rolled back twice.
+pub proof fn roll_back_leaves_old_snapshots_alone(snapshot: [u8], host: HostSecret) {
+  require previous_release_loads(snapshot, host)
+
+  claim roll_back(snapshot, host).bytes() == snapshot
+
+  one_snapshot(roll_back(snapshot, host).bytes(), snapshot, host)
+}
+
+pub proof fn roll_back_undoes_an_upgrade(snapshot: [u8], host: HostSecret) {
+  require previous_release_loads(snapshot, host)
+
+  claim roll_back(upgrade(snapshot, host), host).bytes() == snapshot
+
+  upgrade_keeps_registers(snapshot, host)
+  older = roll_back(upgrade(snapshot, host), host)
+  same_bodies(older.bytes(), snapshot, load(snapshot, host))
+  one_snapshot(older.bytes(), snapshot, host)
+}
+
 // ## What a reader of snapshots can learn
 // Each law compares two worlds, in which both the secret and the snapshot's tags may be anything.
 // If the same tags match in both, a caller sees the same thing. So all that a call tells of the
@@ -250,6 +322,28 @@ pub proof fn upgrade_hides_the_secret(one: [u8], host: HostSecret, two: [u8], ot
   }
 }
 
+pub proof fn roll_back_hides_the_secret(one: [u8], host: HostSecret, two: [u8], other: HostSecret) {
+  require are_alike(one, host, two, other)
+
+  claim if roll_back(one, host) returns older {
+    differ_only_in_tags(older.bytes(), roll_back(two, other).bytes())
+  }
+
+  claim if roll_back(one, host) fails Refusal(refusal) {
+    roll_back(two, other) fails Refusal(same) and same == refusal
+  }
+
+  claim if roll_back(one, host) fails WouldLoseState(lost) {
+    roll_back(two, other) fails WouldLoseState(same) and same == lost
+  }
+
+  load_hides_the_secret(one, host, two, other)
+  same_sections(one, two)
+  if roll_back(one, host) returns older {
+    only_tags_are_left(older.bytes(), host, roll_back(two, other).bytes(), other)
+  }
+}
+
 // The laws above aren't empty. One vCPU that's saved under any two secrets makes two such worlds.
 pub proof fn saves_are_alike(vcpu: Vcpu, host: HostSecret, other: HostSecret) {
   claim are_alike(save(vcpu, host)[..], host, save(vcpu, other)[..], other)
@@ -283,27 +377,88 @@ proof fn writes_read_back(vcpu: Vcpu, origins: Versions, host: HostSecret) {
   claim load(write(vcpu, origins, host), host) == vcpu
 
   snapshot = write(vcpu, origins, host)
-  loaded = load(snapshot, host)
-  one_general(body_at(snapshot[..], start(snapshot[..], :general)), loaded.general, vcpu.general)
-  one_control(body_at(snapshot[..], start(snapshot[..], :control)), loaded.control, vcpu.control)
-  one_vector(body_at(snapshot[..], start(snapshot[..], :vector)), loaded.vector, vcpu.vector)
+  one_vcpu(snapshot[..], load(snapshot, host), vcpu)
 }
 
-// A body holds only one state.
-proof fn one_general(body: [u8], one: General, two: General) {
-  require general.holds(body, general.version, one), general.holds(body, general.version, two)
+// A snapshot holds only one vCPU.
+proof fn one_vcpu(snapshot: [u8], one: Vcpu, two: Vcpu) {
+  require holds(snapshot, one), holds(snapshot, two)
+
+  claim one == two
+
+  one_general(body(snapshot, :general), version(snapshot, :general), one.general, two.general)
+  one_control(body(snapshot, :control), version(snapshot, :control), one.control, two.control)
+  one_vector(body(snapshot, :vector), version(snapshot, :vector), one.vector, two.vector)
+}
+
+proof fn one_general(bytes: [u8], saved_at: u16, one: General, two: General) {
+  require general.holds(bytes, saved_at, one), general.holds(bytes, saved_at, two)
 
   claim one == two
 }
 
-proof fn one_control(body: [u8], one: Control, two: Control) {
-  require control.holds(body, control.version, one), control.holds(body, control.version, two)
+proof fn one_control(bytes: [u8], saved_at: u16, one: Control, two: Control) {
+  require control.holds(bytes, saved_at, one), control.holds(bytes, saved_at, two)
 
   claim one == two
 }
 
-proof fn one_vector(body: [u8], one: Vector, two: Vector) {
-  require vector.holds(body, vector.version, one), vector.holds(body, vector.version, two)
+proof fn one_vector(bytes: [u8], saved_at: u16, one: Vector, two: Vector) {
+  require vector.holds(bytes, saved_at, one), vector.holds(bytes, saved_at, two)
+
+  claim one == two
+}
+
+// A vCPU has only one body at each of the previous release's versions.
+proof fn same_bodies(one: [u8], two: [u8], vcpu: Vcpu) {
+  require holds(one, vcpu), holds(two, vcpu)
+  require version(one, :general) == version(two, :general) <= 2
+  require version(one, :control) == version(two, :control) <= 3
+  require version(one, :vector) == version(two, :vector) <= 3
+  require version(one, :timer) == version(two, :timer) <= 2
+
+  claim have_same_contents(one, two)
+
+  one_general_body(body(one, :general), body(two, :general), version(one, :general), vcpu.general)
+  one_control_body(body(one, :control), body(two, :control), version(one, :control), vcpu.control)
+  one_vector_body(body(one, :vector), body(two, :vector), version(one, :vector), vcpu.vector)
+  one_timer_body(body(one, :timer), body(two, :timer), version(one, :timer), vcpu.timer)
+}
+
+proof fn one_general_body(one: [u8], two: [u8], saved_at: u16, state: General) {
+  require saved_at <= 2, general.holds(one, saved_at, state), general.holds(two, saved_at, state)
+
+  claim one == two
+}
+
+proof fn one_control_body(one: [u8], two: [u8], saved_at: u16, state: Control) {
+  require saved_at <= 3, control.holds(one, saved_at, state), control.holds(two, saved_at, state)
+
+  claim one == two
+}
+
+proof fn one_vector_body(one: [u8], two: [u8], saved_at: u16, state: Vector) {
+  require saved_at <= 3, vector.holds(one, saved_at, state), vector.holds(two, saved_at, state)
+
+  claim one == two
+
+  same_bank(one, two, 0, state.xmm)
+  if saved_at == 3 { same_bank(one, two, 260, state.ymm_high) }
+}
+
+proof fn same_bank(one: [u8], two: [u8], at: Int, bank: vector.Bank) {
+  require vector.has_bank(one, at, bank), vector.has_bank(two, at, bank)
+
+  claim every k in at..at + 256 { one[k] == two[k] } by {
+    spec i = (k - at) / 16
+    prove bank[i].low == one.load_le64(at + 16 * i)
+    loads_same(one, at + 16 * i, two, at + 16 * i)
+    loads_same(one, at + 16 * i + 8, two, at + 16 * i + 8)
+  }
+}
+
+proof fn one_timer_body(one: [u8], two: [u8], saved_at: u16, state: Timer) {
+  require saved_at <= 2, timer.holds(one, saved_at, state), timer.holds(two, saved_at, state)
 
   claim one == two
 }
@@ -324,6 +479,65 @@ proof fn writes_differ_only_in_tags(
   prove one[323..3543] == two[323..3543]
   prove one[3551..4180] == two[3551..4180]
   prove one[4188..4222] == two[4188..4222]
+}
+
+// The id, the sections and the secret settle every byte of a snapshot.
+proof fn one_snapshot(one: [u8], two: [u8], host: HostSecret) {
+  require envelope.is_genuine(one, host), envelope.is_genuine(two, host)
+  require have_same_contents(one, two)
+
+  claim one == two
+
+  one_section(one, two, start(one, :general), :general, host)
+  one_section(one, two, start(one, :control), :control, host)
+  one_section(one, two, start(one, :vector), :vector, host)
+  one_section(one, two, start(one, :timer), :timer, host)
+}
+
+proof fn one_section(one: [u8], two: [u8], at: Int, section: Section, host: HostSecret) {
+  require envelope.is_tagged(one, at, section, host), envelope.is_tagged(two, at, section, host)
+  require version_at(one, at) == version_at(two, at), body_at(one, at) == body_at(two, at)
+  require one[..at] == two[..at]
+
+  claim end(one, at) == end(two, at) and one[..end(one, at)] == two[..end(one, at)]
+
+  tag_start = end(one, at) - 8
+  same_up_to_tag(one, two, at)
+  prove one[at - 8..tag_start] == two[at - 8..tag_start]
+  loads_same(one, tag_start, two, tag_start)
+}
+
+proof fn same_up_to_tag(one: [u8], two: [u8], at: Int) {
+  require 0 <= at, end(one, at) <= one.size, end(two, at) <= two.size
+  require one.load_le16(at) == two.load_le16(at)
+  require version_at(one, at) == version_at(two, at), body_at(one, at) == body_at(two, at)
+
+  claim end(one, at) == end(two, at) and one[at..end(one, at) - 8] == two[at..end(one, at) - 8]
+}
+
+// Under any two secrets, the id and the sections settle every byte but the tags.
+proof fn only_tags_are_left(one: [u8], host: HostSecret, two: [u8], other: HostSecret) {
+  require envelope.is_genuine(one, host), envelope.is_genuine(two, other)
+  require have_same_contents(one, two)
+
+  claim differ_only_in_tags(one, two)
+
+  same_up_to_tag(one, two, start(one, :general))
+  same_up_to_tag(one, two, start(one, :control))
+  same_up_to_tag(one, two, start(one, :vector))
+  same_up_to_tag(one, two, start(one, :timer))
+}
+
+spec fn have_same_contents(one: [u8], two: [u8]) -> Bool {
+  one.le32(4) == two.le32(4)
+    and has_same_contents(one, two, :general)
+    and has_same_contents(one, two, :control)
+    and has_same_contents(one, two, :vector)
+    and has_same_contents(one, two, :timer)
+}
+
+spec fn has_same_contents(one: [u8], two: [u8], section: Section) -> Bool {
+  version(one, section) == version(two, section) and body(one, section) == body(two, section)
 }
 
 // Tags don't overlap the header or any section's framing or body, so those are the same in both.

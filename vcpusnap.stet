@@ -339,7 +339,7 @@ spec fn section_fits(snapshot: [u8], section: Section) -> Bool {
 }
 
 // Whether each field of `vcpu` is what the snapshot has for it, or else its documented default.
-spec fn holds(snapshot: [u8], vcpu: Vcpu) -> Bool {
+internal spec fn holds(snapshot: [u8], vcpu: Vcpu) -> Bool {
   snapshot.le32(4) == vcpu.id
     and general.holds(body(snapshot, :general), version(snapshot, :general), vcpu.general)
     and control.holds(body(snapshot, :control), version(snapshot, :control), vcpu.control)
@@ -370,7 +370,7 @@ internal spec fn is_upgraded_from(first: Versions, vcpu: Vcpu) -> Bool {
 }
 
 // The first section in which a field that the previous release lacks isn't at its default.
-internal spec fn first_with_new_state(vcpu: Vcpu) -> Section? {
+spec fn first_with_new_state(vcpu: Vcpu) -> Section? {
   if not general.has_defaults_after(2, vcpu.general) { return :general }
   if not control.has_defaults_after(3, vcpu.control) { return :control }
   if not vector.has_defaults_after(3, vcpu.vector) { return :vector }
@@ -403,10 +403,10 @@ spec fn has_versions(snapshot: [u8], expected: Versions) -> Bool {
     and version(snapshot, :timer) == expected.timer
 }
 
-spec fn version(snapshot: [u8], section: Section) -> u16 {
+internal spec fn version(snapshot: [u8], section: Section) -> u16 {
   version_at(snapshot, start(snapshot, section))
 }
 
-spec fn body(snapshot: [u8], section: Section) -> [u8] {
+internal spec fn body(snapshot: [u8], section: Section) -> [u8] {
   body_at(snapshot, start(snapshot, section))
 }

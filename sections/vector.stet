@@ -272,7 +272,7 @@ spec fn has_x87(body: [u8], x87: X87) -> Bool {
     and x87.data_pointer == body.load_le64(611)
 }
 
-spec fn has_bank(body: [u8], at: Int, bank: Bank) -> Bool {
+pub spec fn has_bank(body: [u8], at: Int, bank: Bank) -> Bool {
   0 <= at <= body.size - 256 and every i in 0..16 {
     bank[i].low == body.load_le64(at + 16 * i) and bank[i].high == body.load_le64(at + 16 * i + 8)
   }
