@@ -386,15 +386,8 @@ proof fn one_vcpu(snapshot: [u8], one: Vcpu, two: Vcpu) {
 
   claim one == two
 
-  one_general(body(snapshot, :general), version(snapshot, :general), one.general, two.general)
   one_control(body(snapshot, :control), version(snapshot, :control), one.control, two.control)
   one_vector(body(snapshot, :vector), version(snapshot, :vector), one.vector, two.vector)
-}
-
-proof fn one_general(bytes: [u8], saved_at: u16, one: General, two: General) {
-  require general.holds(bytes, saved_at, one), general.holds(bytes, saved_at, two)
-
-  claim one == two
 }
 
 proof fn one_control(bytes: [u8], saved_at: u16, one: Control, two: Control) {
@@ -452,8 +445,6 @@ proof fn same_bank(one: [u8], two: [u8], at: Int, bank: vector.Bank) {
   claim every k in at..at + 256 { one[k] == two[k] } by {
     spec i = (k - at) / 16
     prove bank[i].low == one.load_le64(at + 16 * i)
-    loads_same(one, at + 16 * i, two, at + 16 * i)
-    loads_same(one, at + 16 * i + 8, two, at + 16 * i + 8)
   }
 }
 
@@ -500,11 +491,6 @@ proof fn one_section(one: [u8], two: [u8], at: Int, section: Section, host: Host
   require one[..at] == two[..at]
 
   claim end(one, at) == end(two, at) and one[..end(one, at)] == two[..end(one, at)]
-
-  tag_start = end(one, at) - 8
-  same_up_to_tag(one, two, at)
-  prove one[at - 8..tag_start] == two[at - 8..tag_start]
-  loads_same(one, tag_start, two, tag_start)
 }
 
 proof fn same_up_to_tag(one: [u8], two: [u8], at: Int) {
@@ -525,7 +511,7 @@ proof fn only_tags_are_left(one: [u8], host: HostSecret, two: [u8], other: HostS
   same_up_to_tag(one, two, start(one, :general))
   same_up_to_tag(one, two, start(one, :control))
   same_up_to_tag(one, two, start(one, :vector))
-  same_up_to_tag(one, two, start(one, :timer))
+  same_up_to_tag(one, two, start(one, :timer))  // The header and these are all but the tags.
 }
 
 spec fn have_same_contents(one: [u8], two: [u8]) -> Bool {
