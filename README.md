@@ -1,5 +1,5 @@
 # vcpusnap
-A Stet package that saves an x86-64 virtual CPU's registers as a snapshot, for a later or newer host to resume. A snapshot has general, control, vector and timer sections. Each has its own schema version, and a tag that's computed under a host secret. An altered section is refused, and an old one is upgraded a version at a time.
+A Stet package that saves an x86-64 virtual CPU's registers as a snapshot, for a later or newer host to resume. A snapshot has general, control, vector and timer sections. Each has its own schema version, and a tag that's computed under a host secret. An altered section is refused, and an old one is upgraded a version at a time. A snapshot can also be rolled back for the previous release, if that loses nothing.
 
 ## Using it
 Add it to your program with `stet add PATH/TO/THIS/FOLDER local/vcpusnap`, and make a secret with `(umask 077; head -c 16 /dev/urandom > host.key)`. Hosts that exchange snapshots need the same one. Then add `may read host.key` to your package.stet, indented below a line that says `limits`, and start from this:
@@ -94,10 +94,11 @@ For a CPU that hasn't run, call `vcpusnap.power_on(0, 2_400_000)`. You can take 
 | `save(vcpu, host)` | Returns a snapshot at `current_versions`, in which every field counts as saved. |
 | `load(snapshot, host)` | Checks every tag, upgrades old sections and returns the `Vcpu`. |
 | `upgrade(snapshot, host)` | Does the same, and returns a current snapshot to keep, which remembers the fields that were never saved. |
+| `roll_back(snapshot, host)` | Refuses what `load` does, and any state that the previous release can't hold. The result's `bytes()` are a snapshot for that release. |
 | `saved_fields(snapshot, host)` | Refuses just what `load` does. The result's `has(field)` is true if that field was saved, and false if an upgrade filled it in. |
 | `versions(snapshot, host)` | Checks every tag, and returns each section's version, even one that's too new to load. |
 
-The last four fail with a `Refusal`, which prints as a sentence:
+The last five fail with a `Refusal`, which prints as a sentence:
 
 | Refusal | Meaning |
 |-|-|
@@ -122,7 +123,38 @@ The demo resumes an old snapshot and refuses an altered one:
 
     stet build demo/main.stet -o tmp/demo && tmp/demo
 
-Saving or loading a vCPU takes about 3 µs on a recent Xeon, most of it in SipHash. With all 256 MSRs, a load takes about 20 µs, since it looks for repeats. bench/main.stet measures that.
+Saving or loading a vCPU takes about 3 µs on a recent Xeon, most of it in SipHash. With all 256 MSRs, a load takes about 20 µs, since it looks for repeats. A rollback takes about 5 µs. bench/main.stet measures that.
+
+## Rolling back
+The previous release reads versions up to general 2, control 3, vector 3 and timer 2, so it refuses what `save` and `upgrade` write. Before your hosts go back to it, roll their snapshots back with this release. This does that to each file in snapshots/, once you add `may edit snapshots` to your limits:
+
+```stet
+import io
+import local/vcpusnap { HostSecret }
+
+fn main() {
+  host = HostSecret(io.read("host.key"))
+  for name in io.list_names("snapshots") {
+    snapshot = io.read("snapshots/{name}")
+    older = vcpusnap.roll_back(snapshot, host) catch e {
+      Console.print("{name} wasn't rolled back: {e}")
+      continue
+    }
+
+    io.save("snapshots/{name}", older.bytes())
+  }
+}
+```
+
+| A snapshot that | Comes back |
+|-|-|
+| An earlier release wrote | Unchanged, so you can roll back a mixed store, or do it twice. |
+| An earlier release wrote, and this one upgraded | As the very bytes that it began as. That's 848, or fewer if its versions were older than the previous release's. |
+| This release saved | As the 848 bytes that the previous release saves for those registers, unless that would lose state. |
+
+**A guest that ran and was then saved by this release is usually refused.** The previous release has no place for the segments, `run_state`, `gdtr`, `idtr`, the debug registers, `msrs` or `x87`. If one of those isn't at its power-on value, `roll_back` fails with `WouldLoseState`, whose `section` is the first that has one. To move such a guest anyway, load it, put those fields in your side file, set them to what `power_on` gives, and then save it and roll that back.
+
+This release loads and upgrades a snapshot that was rolled back like any other old one. So those fields then count as never saved, as do any that an upgrade had filled in.
 
 ## Versions and defaults
 | Section | Version | Fields that it added | Default in an upgrade | Body size |
@@ -145,7 +177,7 @@ Saving or loading a vCPU takes about 3 µs on a recent Xeon, most of it in SipHa
 | | 2 | `tsc_deadline`, `tsc_aux` | 0 | 24 |
 | | 3 | The origin | | 26 |
 
-Each default is what `power_on` gives that field. A body has its fields in this order, little-endian and with no padding. `xmm` and `ymm_high` have 128-bit items, `pkru`, `mxcsr`, `tsc_khz` and `tsc_aux` have 32 bits, and the other numbers have 64. A record's parts are in the order and widths that its type declares, except that an x87 register has its low 64 bits first. The run state is a byte: 0 for running, 1 for halted and 2 for waiting. `msrs` is a 16-bit count and 256 slots, of which the unused ones have to be zero, so every snapshot is the same size. The framing is described at the top of envelope.stet.
+Each default is what `power_on` gives that field. A body has its fields in this order, little-endian and with no padding. `xmm` and `ymm_high` have 128-bit items, `pkru`, `mxcsr`, `tsc_khz` and `tsc_aux` have 32 bits, and the other numbers have 64. A record's parts are in the order and widths that its type declares, except that an x87 register has its low 64 bits first. The run state is a byte: 0 for running, 1 for halted and 2 for waiting. `msrs` is a 16-bit count and 256 slots, of which the unused ones have to be zero, so every snapshot at the current versions is the same size. The framing is described at the top of envelope.stet.
 
 A section's *origin* is the version that it was first saved at, in 16 bits. `save` writes the current version there, and `upgrade` keeps the one that it found. The fields that were added after the origin were never saved, and the section is malformed unless they hold their defaults.
 
@@ -160,7 +192,7 @@ A tag is a 64-bit SipHash-2-4 of its section and of the header or tag before it,
   - the state of system management mode and of nested virtualization
   - the CPUID values that the guest sees
 - An earlier release's upgrade left no trace, so the fields that it filled in count as saved.
-- Earlier releases refuse this one's snapshots as too new.
+- Earlier releases refuse what `save` and `upgrade` write as too new. `roll_back` only aims at the previous release, and only takes a snapshot that loses no state by it.
 - A snapshot isn't tied to a machine or a moment, so a stale one or another machine's loads, and keeping track of that is the operator's job.
 - A snapshot loads only under the secret that saved it, and getting that to another host is the operator's job too.
 - Tags are 64-bit SipHash-2-4, so a forger's guess at one succeeds once in 2^64 tries.
@@ -178,23 +210,26 @@ A tag is a 64-bit SipHash-2-4 of its section and of the header or tag before it,
 - An upgrade takes each section to its current version and never lowers one, and what it returns loads as the same vCPU as the original does.
 - In an earlier release's snapshot, the fields that count as saved are exactly those that its sections' versions had. In what `save` writes, they all do. An upgrade keeps that answer, and upgrading again gives the same bytes.
 - A field that's reported as never saved loads with its power-on value.
+- `roll_back` gives the refusal that `load` does, so it never takes a snapshot with a tag that doesn't match. It takes any other exactly when the fields that the previous release lacks all hold their defaults, and otherwise names the first section where one doesn't.
+- What `roll_back` gives is correctly framed and tagged, with only the versions and sizes that the previous release reads. This release loads it as the same vCPU as the original, and does again after an upgrade. A field counts as saved in it exactly if it did before and the previous release has that field.
+- A snapshot with those versions and sizes, whose tags match, is rolled back to its very own bytes, whether or not it was upgraded first.
 - A refusal names the first fault in the framing or tags, reading from the front. Only if there's none does it name the first section that's too new or malformed.
 - The secret affects no byte that `save` or `upgrade` writes but the four tags.
-- Besides those tags, all that `load`, `upgrade`, `saved_fields` and `versions` tell of the secret is whether a snapshot's tags match. Change the secret and the tags in any way that leaves the same ones matching, and you get the same vCPU, saved fields, versions or refusal. So a near miss gets the same refusal as any other wrong tag.
+- Besides those tags, all that `load`, `upgrade`, `roll_back`, `saved_fields` and `versions` tell of the secret is whether a snapshot's tags match. Change the secret and the tags in any way that leaves the same ones matching, and you get the same vCPU, saved fields, versions or refusal, or a snapshot that differs only in its tags. So a near miss gets the same refusal as any other wrong tag.
 - No input makes a call panic or run forever.
 
 The proofs stop at what a call returns or fails with. They say nothing of how long it takes, or of copies of the key that stay in memory. And they take SipHash's strength on trust: that a tag doesn't give the key away, and that a guess at one succeeds once in 2^64 tries.
 
-The compiler enforces four more rules. A program has to give every field of a `Vcpu` and its four sections, and all their parts, or take it from another value with `..`. `load` can't change anything, and returns a whole vCPU or none, so a refusal leaves no partial state. No call can print, log or write a file. And `MsrList`, `power_on`, `save`, `load`, `upgrade`, `saved_fields`, `has` and `versions` don't use the heap, though that's only checked in this package's own native build, and a JavaScript build does allocate.
+The compiler enforces four more rules. A program has to give every field of a `Vcpu` and its four sections, and all their parts, or take it from another value with `..`. `load` can't change anything, and returns a whole vCPU or none, so a refusal leaves no partial state. No call can print, log or write a file. And `MsrList`, `power_on`, `save`, `load`, `upgrade`, `roll_back`, `saved_fields`, `has` and `versions` don't use the heap, though that's only checked in this package's own native build, and a JavaScript build does allocate.
 
 ## What's only tested
 - That the key stays inside the package. test/key_stays_inside.sh adds it to a new project, and checks that a caller can't open, print, compare or encode a `HostSecret`, or tag bytes of its own choosing. It also fails if the package offers any function that isn't on a reviewed list. The bytes that you made the secret from are still yours to protect.
 - That no field has a default for a caller to fall back on. test/every_field_is_required.sh leaves out each one in an importing project, and fails if the types have a field that it didn't try, or that `Field` lacks.
-- That the last release refuses a new snapshot as too new. test/last_release_refuses_new_snapshots.sh runs that release, and is skipped without the git history.
+- That the previous release's own code refuses what `save` and `upgrade` write as too new, loads what `roll_back` gives, and saves the same bytes. test/last_release_refuses_new_snapshots.sh and test/last_release_loads_rolled_back_snapshots.sh run that release, and are skipped without the git history.
 - That an `MsrList` prints, and goes through a caller's JSON, as its entries.
 - That `power_on` gives `rip`, `rflags`, `cr0` and the other fields of version 1 the values above.
 - That altering a snapshot makes a tag fail, for every single flipped bit, for mixed sections and for other secrets. In general that rests on SipHash.
 - That a near miss takes the same path through the code as any other wrong tag, so that a forger has no branch to time. test/wrong_tags_look_alike.sh counts the branches of a JavaScript build, for each wrong bit of a tag or the key. It's skipped without `nodejs`, and nothing checks the machine code.
 - That Stet's SipHash is the standard one, by its published vectors and by snapshots of each version that another implementation wrote.
 - That `WrongSecretSize` holds nothing, and how each failure is worded.
-- That the example above runs as shown.
+- That the examples above run as shown.

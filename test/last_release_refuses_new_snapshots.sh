@@ -1,6 +1,6 @@
 #!/bin/sh
-# Checks that the last release refuses this one's snapshots as too new, and doesn't misread them or
-# call them damaged. It takes that release from git. It starts in the package's folder.
+# Checks that the last release refuses what `save` and `upgrade` write as too new, and doesn't
+# misread it or call it damaged. It takes that release from git. It starts in the package's folder.
 set -eu
 
 last_release=af0066b919e3a4ed5679ced87aa057f6eb705191

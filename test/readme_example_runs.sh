@@ -1,5 +1,5 @@
 #!/bin/sh
-# Follows README.md's steps in a new project, and runs its example as shown. It starts in the
+# Follows README.md's steps in a new project, and runs its examples as shown. It starts in the
 # package's folder.
 set -eu
 
@@ -7,11 +7,36 @@ package=$PWD
 project=$(mktemp -d)
 trap 'rm -rf "$project"' EXIT
 
+# Prints the example whose number is $1.
+example() {
+  awk -v wanted="$1" '/^```/ { inside = $0 == "```stet" && ++seen == wanted; next } inside' \
+    "$package/README.md"
+}
+
 cd "$project"
 { head -n 1 "$package/package.stet"; printf 'limits\n  may read host.key\n'; } > package.stet
 stet add "$package" local/vcpusnap
 (umask 077; head -c 16 /dev/urandom > host.key)
-sed -n '/^```stet$/,/^```$/p' "$package/README.md" | grep -v '^```' > main.stet
+example 1 > main.stet
 
 stet run main.stet > printed.txt
 echo true | diff -u - printed.txt
+
+# The second rolls a mixed store back, and doing that again changes nothing.
+golden=$package/tests/golden
+awk '{ print } /may read host.key/ { print "  may edit snapshots" }' package.stet > widened
+mv widened package.stet
+printf '\0\1\2\3\4\5\6\7\10\11\12\13\14\15\16\17' > host.key
+mkdir snapshots
+cp "$golden/v3.snap" "$golden/v4.snap" "$golden/v4_from_v1.snap" snapshots
+example 2 > main.stet
+
+for _ in 1 2; do
+  stet run main.stet > printed.txt
+  diff -u - printed.txt <<'END'
+v4.snap wasn't rolled back: the general section has state that the previous release can't hold
+END
+  cmp snapshots/v3.snap "$golden/v3.snap"
+  cmp snapshots/v4.snap "$golden/v4.snap"
+  cmp snapshots/v4_from_v1.snap "$golden/v1.snap"
+done
