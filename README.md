@@ -200,27 +200,44 @@ A tag is a 64-bit SipHash-2-4 of its section and of the header or tag before it,
 - Wiping the key from memory is up to your program: put `must wipe memory` at its top to have memory zeroed when it's freed, including the bytes that you made the secret from.
 
 ## What's proved
+**Saving and loading**
 - A saved vCPU loads with identical values, including every bit of its vector and x87 registers, and its MSRs in order.
-- `MsrList(entries)` accepts exactly the lists with no entry at fault, and keeps their order. Otherwise it gives the first such entry's index, and why.
-- No snapshot is written or loaded with an MSR that's listed twice, or that's listed and has a field of its own.
-- `load`, `upgrade` and `saved_fields` accept exactly the snapshots that are correctly framed, whose four tags match, and whose sections each have a known version and its size, with a run state, MSRs and origin that are allowed as above. `saved_fields` gives the refusal that `load` does. `versions` needs only the framing and the tags.
-- A tag matches only if it's the SipHash-2-4 of the bytes that it covers, under the very key that you gave.
+- Each field that's loaded is the value in the snapshot, or the default above if its section's version lacked it. Each default is what `power_on` gives that field.
 - `power_on` returns the id and frequency that you gave.
-- Each field that's loaded is the value in the snapshot, or the default above if its section's version lacked it. Each default is what `power_on` gives that field, whatever its id and frequency.
-- An upgrade takes each section to its current version and never lowers one, and what it returns loads as the same vCPU as the original does.
-- In an earlier release's snapshot, the fields that count as saved are exactly those that its sections' versions had. In what `save` writes, they all do. An upgrade keeps that answer, and upgrading again gives the same bytes.
-- A field that's reported as never saved loads with its power-on value.
-- `roll_back` gives the refusal that `load` does, so it never takes a snapshot with a tag that doesn't match. It takes any other exactly when the fields that the previous release lacks all hold their defaults, and otherwise names the first section where one doesn't.
-- What `roll_back` gives is correctly framed and tagged, with only the versions and sizes that the previous release reads. This release loads it as the same vCPU as the original, and does again after an upgrade. A field counts as saved in it exactly if it did before and the previous release has that field.
-- A snapshot with those versions and sizes, whose tags match, is rolled back to its very own bytes, whether or not it was upgraded first.
-- A refusal names the first fault in the framing or tags, reading from the front. Only if there's none does it name the first section that's too new or malformed.
-- The secret affects no byte that `save` or `upgrade` writes but the four tags.
-- Besides those tags, all that `load`, `upgrade`, `roll_back`, `saved_fields` and `versions` tell of the secret is whether a snapshot's tags match. Change the secret and the tags in any way that leaves the same ones matching, and you get the same vCPU, saved fields, versions or refusal, or a snapshot that differs only in its tags. So a near miss gets the same refusal as any other wrong tag.
+- `MsrList(entries)` accepts exactly the lists with no entry at fault, and keeps their order. Otherwise it gives the MSR index of the first entry at fault, and why.
+- No snapshot is written or loaded with an MSR that's listed twice, or that's listed and has a field of its own.
 - No input makes a call panic or run forever.
 
-The proofs stop at what a call returns or fails with. They say nothing of how long it takes, or of copies of the key that stay in memory. And they take SipHash's strength on trust: that a tag doesn't give the key away, and that a guess at one succeeds once in 2^64 tries.
+**Refusals**
+- `load` accepts a snapshot exactly when it's correctly framed, its four tags match, and each section fits a known version. To fit, a section needs that version's size, and a run state, MSRs and origin that are allowed as above.
+- `upgrade` and `saved_fields` refuse just what `load` does, with the same refusal. `versions` needs only the framing and the tags.
+- A tag matches only if it's the SipHash-2-4 of the bytes that it covers, under the very key that you gave.
+- A refusal names the first fault in the framing or tags, reading from the front. If there's none, it names the first section that's too new or doesn't fit.
 
-The compiler enforces four more rules. A program has to give every field of a `Vcpu` and its four sections, and all their parts, or take it from another value with `..`. `load` can't change anything, and returns a whole vCPU or none, so a refusal leaves no partial state. No call can print, log or write a file. And `MsrList`, `power_on`, `save`, `load`, `upgrade`, `roll_back`, `saved_fields`, `has` and `versions` don't use the heap, though that's only checked in this package's own native build, and a JavaScript build does allocate.
+**Upgrading**
+- An upgrade takes each section to its current version, and never lowers one. The result loads as the same vCPU, and upgrading it again gives the same bytes.
+- In what `save` writes, every field counts as saved. In an earlier release's snapshot, exactly the fields of its sections' versions do, even any that an earlier release filled in. `upgrade` keeps that answer.
+- A field that's reported as never saved loads with its power-on value.
+
+**Rolling back**
+- `roll_back` refuses whatever `load` does, with the same refusal. So it never takes a snapshot with a tag that doesn't match.
+- It takes every other snapshot, unless a field that the previous release lacks isn't at its default. Then it names the first section with such a field.
+- The result is correctly framed and tagged, and its sections are at most general 2, control 3, vector 3 and timer 2, each with its version's size. That the previous release's own code loads it is only tested.
+- This release loads the result as the same vCPU, and still does after an upgrade.
+- A field counts as saved in the result exactly if it did before and the previous release has that field.
+- A snapshot that loads, and is no newer than those versions, rolls back to its very own bytes, whether or not it was upgraded first.
+
+**The secret**
+- It affects no byte that `save`, `upgrade` or `roll_back` writes but the four tags.
+- Besides those tags, all that `load`, `upgrade`, `roll_back`, `saved_fields` and `versions` tell of it is which of a snapshot's tags match. So a near miss gets the same refusal as any other wrong tag.
+
+The proofs stop at what a call returns or fails with. They say nothing of how long it takes, of copies of the key that stay in memory, or of how a program reads and replaces files, even in the examples above. And they take SipHash's strength on trust: that a tag doesn't give the key away, and that an altered section or a guessed tag gets through once in 2^64 tries.
+
+The compiler enforces four more rules:
+- A program has to give every field of a `Vcpu`, down to the parts of a segment or an x87 register, or take it from another value with `..`. The exception is a vector register, where a half that you leave out is saved as 0.
+- `load` can't change anything, and returns a whole vCPU or none, so a refusal leaves no partial state.
+- No call can print, log or write a file.
+- `MsrList`, `power_on`, `save`, `load`, `upgrade`, `roll_back`, `saved_fields`, `has` and `versions` don't use the heap. That's only checked in this package's own native build, and a JavaScript build does allocate.
 
 ## What's only tested
 - That the key stays inside the package. test/key_stays_inside.sh adds it to a new project, and checks that a caller can't open, print, compare or encode a `HostSecret`, or tag bytes of its own choosing. It also fails if the package offers any function that isn't on a reviewed list. The bytes that you made the secret from are still yours to protect.
