@@ -28,3 +28,26 @@ README.md or NOTES.md names each of these gaps. I tried them, and each could hur
 - **A saved field can come to count as never saved.** Roll back a power-on vCPU that this release saved, and its segments and MSRs do. A host that follows README.md then takes them from its side file, which may date from before the guest was reset.
 - **Half of a vector register can be left out.** `U128 { low: 5 }` compiles, and is saved with a high half of 0. Rule 8 says that every value is one that the caller gave.
 - **A stale snapshot loads,** which is what hides bug 1. **And 16 zero bytes are accepted as a secret,** under which anyone can forge a snapshot.
+
+## 2027-01-07, second review, at 05c4284
+I found no bug in the package's calls, and one more in README.md's rollback program. That program hasn't changed, so bugs 1 and 2 above are still open.
+
+### What I tried
+I looked where the review above didn't.
+- **Long histories.** 120,000 steps, in runs of 40, passed a snapshot among the three earlier formats' own code and this release's `save`, `upgrade` and `roll_back`. They included README.md's way to move a guest that's refused. The registers and `saved_fields` were right after every step, and each earlier release refused every newer format as too new.
+- **The edge of `WouldLoseState`.** 5,572 genuine snapshots each had one bit changed in the state that the previous release lacks. That's every such bit, but only one in each byte of the MSR slots after the first. None was rolled back.
+- **Release builds for other languages.** Python, C, Wasm and JavaScript gave the same answers to the five calls that read a snapshot, on 10,072 snapshots. So did eight C threads with 128 KB stacks that shared one secret, and a caller with one buffer for both input and output. 1,500 upgrades and rollbacks matched a writer in Python.
+- **Both ways to install it.** README.md's first example passes `stet release` and runs, after `stet add` and as a copied folder. In both, a caller can't reach the tagging code by another import path, add a method to the secret, or pass it through a port or an export. A panic, a failed test and `stet eval` don't show the key.
+- **Two gaps that README.md names.** In a C release, a wrong tag took the same number of instructions whichever of its bytes was wrong. With `must wipe memory`, I found no copy of the key in a program once its secret was dropped. Without that line, half of the key stayed.
+- **README.md's rollback program.** I killed it at a random moment 100 times, and a second run always finished the job. In 700 runs of two at once, one sometimes stopped with an error, but every file was rolled back. It keeps a file's owner and mode, and takes hard links and a store that's reached through a link. A pipe or a socket in the store stops it, as in bug 2.
+
+### Bugs
+3. **README.md's rollback program crashes on a large file in the store, such as a guest's memory image.**
+   - Input: snapshots/ holds a.snap and z.snap, which are copies of tests/golden/v4_from_v1.snap, and m.mem, which is larger than the host's memory. I used `truncate -s 32G snapshots/m.mem`, with 24 GB of memory.
+   - Right answer: it prints `m.mem wasn't rolled back: this isn't a vCPU snapshot`, as it does for a small stray file, and z.snap becomes 532 bytes. README.md says that it does "each file in snapshots/", and no snapshot that loads is over 4,230 bytes.
+   - What it did: it printed `The program ran out of memory`, named no file in the store, and exited with 102. z.snap stayed at 4,230 bytes, which the previous release refuses. Nothing is lost. With a file of 4 GB it finished, but took 4 GB of memory, on a host that may be running guests.
+
+### For the owner to decide
+Both are in README.md's rollback program.
+- **It exits with 0 even if it rolled nothing back.** Under the wrong host.key, it named each file on standard output, left them all too new, and exited with 0. It treats `WouldLoseState` the same way, which most guests that ran will get. A script that downgrades the hosts once it succeeds would go ahead.
+- **It resets each snapshot's modification time, even if the bytes are unchanged.** README.md leaves it to the operator to know which snapshot is stale, and that time may be their only record. I gave it two copies of tests/golden/v3.snap: vm-9.snap from December and vm-10.snap from January. Afterwards vm-9.snap was the newer one, in all 20 runs.
