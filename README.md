@@ -129,6 +129,7 @@ Saving or loading a vCPU takes about 3 µs on a recent Xeon, most of it in SipHa
 The previous release reads versions up to general 2, control 3, vector 3 and timer 2, so it refuses what `save` and `upgrade` write. Before your hosts go back to it, roll their snapshots back with this release. This does that to each file in snapshots/, once you add `may edit snapshots` to your limits:
 
 ```stet
+// Rolls back each snapshot in snapshots/, for the previous release.
 import io
 import local/vcpusnap { HostSecret }
 

@@ -31,6 +31,9 @@ mkdir snapshots
 cp "$golden/v3.snap" "$golden/v4.snap" "$golden/v4_from_v1.snap" snapshots
 example 2 > main.stet
 
+# It's the program that rollback/ tests and proves.
+sed 's|^import vcpusnap|import local/vcpusnap|' "$package/rollback/main.stet" | diff -u - main.stet
+
 for _ in 1 2; do
   stet run main.stet > printed.txt
   diff -u - printed.txt <<'END'

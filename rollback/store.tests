@@ -1,0 +1,44 @@
+// Fills and inspects snapshots/ on a scenario's simulated machine.
+import file_details
+import io
+import unix
+import vcpusnap { HostSecret }
+import server/scenarios { main_host, read_file_bytes, write_file }
+import ../tests/plain { key, parts, previous, tagged }
+
+// What the previous release saves, by the plain writer.
+pub fn old_snapshot(tsc: u64 = 1) -> List<u8> {
+  var vcpu = vcpusnap.power_on(3, 2_400_000)
+  vcpu.timer.tsc = tsc
+  tagged(3, parts(vcpu, previous))
+}
+
+pub fn upgraded_snapshot(tsc: u64 = 1) -> List<u8> {
+  copy vcpusnap.upgrade(old_snapshot(tsc), HostSecret(key))[..]
+}
+
+pub fn make_empty_store() {
+  write_file("host.key", key)
+  main_host().run_function(() => io.make_folders("snapshots"))
+}
+
+pub fn put(name: Str, bytes: [u8]) { write_file("snapshots/{name}", bytes) }
+
+pub fn contents(name: Str) -> List<u8>? { read_file_bytes("snapshots/{name}") }
+
+pub fn names() -> List<Text> { main_host().run_function(() => io.list_names("snapshots")) }
+
+pub fn set_access(name: Str, user: u16, group: u16, mode: Int) {
+  main_host().run_function(() => {
+    store = io.Folder.open_to_edit("snapshots")
+    file_details.set_metadata(store, name, mode: mode, user: Int(user), group: Int(group))
+  })
+}
+
+pub fn metadata(name: Str) -> unix.Metadata {
+  found = main_host().run_function(() => {
+    file_details.metadata_in(io.Folder.open_to_read("snapshots"), name)
+  })
+
+  found else panic("the store has no such entry")
+}
