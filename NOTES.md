@@ -1,10 +1,7 @@
 # Notes
 
-## Open questions
-- Should an operator be able to roll back a guest that uses the state which the previous release has no place for? That's the segments, run state, descriptor tables, debug registers, MSR list and x87 state. Dropping any of it would break rule 1, so `roll_back` refuses unless it's all at its power-on values. That refuses nearly every guest that has run and was then saved by this release. An upgraded snapshot of an earlier release is never refused for this.
-
 ## Rules that must always hold
-1. A vCPU comes back with exactly the register values that it was saved with, down to all 128 bits of each vector register and all 80 of each x87 register, and with its MSRs in order. So a snapshot isn't rolled back if that would lose one of them.
+1. A vCPU comes back with exactly the register values that it was saved with, down to all 128 bits of each vector register and all 80 of each x87 register, and with its MSRs in order. So a snapshot isn't rolled back if that would lose one of them, and no call drops state to let it be.
 2. A section whose tag doesn't match is never loaded, upgraded or rolled back.
 3. A load that's refused leaves no partial state behind, and no input crashes it.
 4. An upgrade never lowers a section's version.
