@@ -1,11 +1,20 @@
-import server/scenarios { CommandResult, run_command }
-import ./store { contents, metadata, names, old_snapshot, put, upgraded_snapshot }
+import server/scenarios { CommandResult, run_command, write_file }
+import ./store { contents, halted_snapshot, metadata, names, old_snapshot, put, upgraded_snapshot }
 
 fn with_empty_store(scene: fn()) {
   scenarios.run(main, autostart: false, () => {
     store.make_empty_store()
     scene()
   })
+}
+
+// Runs the program with the upgraded a.snap and z.snap around the store's other entries, and
+// expects it to roll those two back, print just these lines and exit with 1.
+fn expect_only_named(lines: [Str]) {
+  for name in ["a.snap", "z.snap"] { put(name, upgraded_snapshot()) }
+  outcome = run_command("")
+  expect outcome.stdout.lines() == lines and outcome.exit_code == 1
+  expect contents("a.snap") == old_snapshot() and contents("z.snap") == old_snapshot()
 }
 
 test "an empty store is a success" with scenarios {
@@ -21,5 +30,31 @@ test "a snapshot that's rolled back keeps its owner and mode" with scenarios {
     expect names() == ["a.snap"] and contents("a.snap") == old_snapshot()
     now = metadata("a.snap")
     expect (now.user, now.group, now.mode) == (1000, 36, mode)
+  })
+}
+
+// ## Entries that are named
+
+test "under another secret, every snapshot is named and the run fails" with scenarios {
+  with_empty_store(() => {
+    write_file("host.key", "some other key..")
+    for name in ["a.snap", "z.snap"] { put(name, upgraded_snapshot()) }
+    outcome = run_command("")
+    expect outcome.exit_code == 1
+    expect outcome.stdout.lines() == [
+      "a.snap wasn't rolled back: the general section was altered, or saved under another secret",
+      "z.snap wasn't rolled back: the general section was altered, or saved under another secret",
+    ]
+
+    expect contents("a.snap") == upgraded_snapshot() and contents("z.snap") == upgraded_snapshot()
+  })
+}
+
+test "a guest that would lose state is named, and the run fails" with scenarios {
+  with_empty_store(() => {
+    put("ran.snap", halted_snapshot())
+    reason = "the general section has state that the previous release can't hold"
+    expect_only_named(["ran.snap wasn't rolled back: {reason}"])
+    expect contents("ran.snap") == halted_snapshot()
   })
 }

@@ -17,6 +17,13 @@ pub fn upgraded_snapshot(tsc: u64 = 1) -> List<u8> {
   copy vcpusnap.upgrade(old_snapshot(tsc), HostSecret(key))[..]
 }
 
+// A guest whose run state the previous release can't hold.
+pub fn halted_snapshot() -> List<u8> {
+  var vcpu = vcpusnap.power_on(3, 2_400_000)
+  vcpu.general.run_state = :halted
+  copy vcpusnap.save(vcpu, HostSecret(key))[..]
+}
+
 pub fn make_empty_store() {
   write_file("host.key", key)
   main_host().run_function(() => io.make_folders("snapshots"))

@@ -33,9 +33,12 @@ example 2 > main.stet
 
 # It's the program that rollback/ tests and proves.
 sed 's|^import vcpusnap|import local/vcpusnap|' "$package/rollback/main.stet" | diff -u - main.stet
+stet build main.stet -o roll_back
 
 for _ in 1 2; do
-  stet run main.stet > printed.txt
+  status=0
+  ./roll_back > printed.txt || status=$?
+  [ "$status" = 1 ] || { echo "It exited with $status." >&2; exit 1; }
   diff -u - printed.txt <<'END'
 v4.snap wasn't rolled back: the general section has state that the previous release can't hold
 END
