@@ -133,7 +133,11 @@ The previous release reads versions up to general 2, control 3, vector 3 and tim
 import io
 import local/vcpusnap { HostSecret }
 
-fn main() {
+fn main() -> u8 {
+  claim if succeeds {
+    result == if Console.print called { 1 } else { 0 }
+  }
+
   host = HostSecret(io.read("host.key"))
   for name in io.list_names("snapshots") {
     snapshot = io.read("snapshots/{name}")
@@ -144,6 +148,8 @@ fn main() {
 
     io.save("snapshots/{name}", older.bytes())
   }
+
+  0
 }
 ```
 

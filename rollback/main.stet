@@ -2,7 +2,11 @@
 import io
 import vcpusnap { HostSecret }
 
-fn main() {
+fn main() -> u8 {
+  claim if succeeds {
+    result == if Console.print called { 1 } else { 0 }
+  }
+
   host = HostSecret(io.read("host.key"))
   for name in io.list_names("snapshots") {
     snapshot = io.read("snapshots/{name}")
@@ -13,4 +17,6 @@ fn main() {
 
     io.save("snapshots/{name}", older.bytes())
   }
+
+  0
 }

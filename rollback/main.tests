@@ -1,5 +1,7 @@
 import server/scenarios { CommandResult, run_command, write_file }
-import ./store { contents, halted_snapshot, metadata, names, old_snapshot, put, upgraded_snapshot }
+import ./store {
+  Kind, contents, halted_snapshot, metadata, names, old_snapshot, put, state, upgraded_snapshot,
+}
 
 fn with_empty_store(scene: fn()) {
   scenarios.run(main, autostart: false, () => {
@@ -56,5 +58,34 @@ test "a guest that would lose state is named, and the run fails" with scenarios 
     reason = "the general section has state that the previous release can't hold"
     expect_only_named(["ran.snap wasn't rolled back: {reason}"])
     expect contents("ran.snap") == halted_snapshot()
+  })
+}
+
+// ## Any store
+
+type Kinds = List<Kind> where it.size <= 8
+
+test "each entry ends up old, or is named once and left as it was, and only then is it a failure" (
+  kinds: Kinds,
+) with scenarios {
+  with_empty_store(() => {
+    entries = List.filled_by(kinds.size, i => "vm-{i}")
+    for i, name in entries { store.put_kind(name, kinds[i], u64(i)) }
+    before = entries.map(name => state(name))
+
+    outcome = run_command("")
+    var named = List<Text>()
+    for i, name in entries {
+      if kinds[i].fate is :named {
+        named.push(name)
+        expect state(name) == before[i]
+      } else {
+        expect contents(name) == old_snapshot(u64(i))
+      }
+    }
+
+    expect names() == entries
+    expect outcome.stdout.lines().map(line => "{line.cut_text(" wasn't rolled back: ").0}") == named
+    expect outcome.exit_code == if named.is_empty() { 0 } else { 1 }
   })
 }

@@ -1,6 +1,7 @@
 // Fills and inspects snapshots/ on a scenario's simulated machine.
 import file_details
 import io
+import system { FileTime }
 import unix
 import vcpusnap { HostSecret }
 import server/scenarios { main_host, read_file_bytes, write_file }
@@ -30,6 +31,38 @@ pub fn make_empty_store() {
 }
 
 pub fn put(name: Str, bytes: [u8]) { write_file("snapshots/{name}", bytes) }
+
+// What a store may hold, and what the program has to do with it.
+pub type Fate = kept | rolled_back | named
+
+pub table Kind | fate: Fate {
+  old_file     | :kept
+  upgraded     | :rolled_back
+  halted       | :named
+  other_secret | :named
+  cut_short    | :named
+  text         | :named
+  empty        | :named
+}
+
+// Adds an entry of this kind. Any snapshot that can be rolled back has this TSC.
+pub fn put_kind(name: Str, kind: Kind, tsc: u64 = 1) {
+  match kind {
+    :old_file => put(name, old_snapshot(tsc))
+    :upgraded => put(name, upgraded_snapshot(tsc))
+    :halted => put(name, halted_snapshot())
+    :other_secret => put(name, tagged(3, parts(vcpusnap.power_on(3, 1), previous), [7; 16]))
+    :cut_short => put(name, upgraded_snapshot()[..848])
+    :text => put(name, "Ask Ann before you touch these.")
+    :empty => put(name, "")
+  }
+}
+
+// Differs once an entry has been written, replaced or given other metadata. Reading it doesn't
+// count.
+pub fn state(name: Str) -> (List<u8>?, unix.Metadata) {
+  (contents(name), unix.Metadata { ..metadata(name), accessed: FileTime.from_seconds(0) })
+}
 
 pub fn contents(name: Str) -> List<u8>? { read_file_bytes("snapshots/{name}") }
 
