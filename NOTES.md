@@ -14,6 +14,7 @@
 11. A field is reported as never saved exactly when this release fills it in, however often the snapshot is upgraded or rolled back afterwards. So a section is never rolled back to a version that's newer than the one it was first saved at. Tags protect that answer as they do the registers.
 12. No snapshot is written or loaded with two values for one MSR, whether both are in the list or one has a field of its own.
 13. No call uses the heap.
+14. README.md's rollback program exits with 0 only if it named nothing.
 
 ## Other rules
 - Register values aren't judged. One that a processor would reject is saved and loaded as it is.

@@ -129,7 +129,7 @@ Saving or loading a vCPU takes about 3 µs on a recent Xeon, most of it in SipHa
 The previous release reads versions up to general 2, control 3, vector 3 and timer 2, so it refuses what `save` and `upgrade` write. Before your hosts go back to it, roll their snapshots back with this release. This does that to each file in snapshots/, once you add `may edit snapshots` to your limits:
 
 ```stet
-// Rolls back each snapshot in snapshots/, for the previous release.
+// Rolls back each snapshot in snapshots/, and names every entry that it fails on.
 import io
 import local/vcpusnap { HostSecret }
 
@@ -139,19 +139,23 @@ fn main() -> u8 {
   }
 
   host = HostSecret(io.read("host.key"))
+  var exit_code: u8 = 0
   for name in io.list_names("snapshots") {
     snapshot = io.read("snapshots/{name}")
     older = vcpusnap.roll_back(snapshot, host) catch e {
       Console.print("{name} wasn't rolled back: {e}")
+      exit_code = 1
       continue
     }
 
     io.save("snapshots/{name}", older.bytes())
   }
 
-  0
+  exit_code
 }
 ```
+
+It exits with 1 if it named any entry, even a stray one, and otherwise with 0. So only downgrade your hosts after a 0.
 
 | A snapshot that | Comes back |
 |-|-|
