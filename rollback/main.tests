@@ -61,6 +61,37 @@ test "a guest that would lose state is named, and the run fails" with scenarios 
   })
 }
 
+test "a folder, links, a text file and a pipe are each named, and the run goes on" with scenarios {
+  with_empty_store(() => {
+    store.put_folder("lost+found")
+    store.put_link("latest", "a.snap")
+    store.put_link("missing", "nothing")
+    put("notes.txt", "Ask Ann before you touch these.")
+    store.put_pipe("pipe")
+    others = ["latest", "lost+found", "lost+found/inner.snap", "missing", "notes.txt", "pipe"]
+    before = others.map(name => state(name))
+    expect_only_named([
+      "latest wasn't rolled back: it's a symbolic link, which isn't followed",
+      "lost+found wasn't rolled back: it's a folder",
+      "missing wasn't rolled back: it's a symbolic link, which isn't followed",
+      "notes.txt wasn't rolled back: this isn't a vCPU snapshot",
+      "pipe wasn't rolled back: it's a pipe, a socket or a device that can't be used here",
+    ])
+
+    expect others.map(name => state(name)) == before
+  })
+}
+
+test "a snapshot that can't be read, or can't be written, is named" with scenarios {
+  with_empty_store(() => {
+    put("m.snap", upgraded_snapshot())
+    store.set_access("m.snap", 0, 0, each(0o000, 0o200, 0o444))
+    before = state("m.snap")
+    expect_only_named(["m.snap wasn't rolled back: access is denied"])
+    expect state("m.snap") == before and contents("m.snap") == upgraded_snapshot()
+  })
+}
+
 // ## Any store
 
 type Kinds = List<Kind> where it.size <= 8

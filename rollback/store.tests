@@ -68,6 +68,19 @@ pub fn contents(name: Str) -> List<u8>? { read_file_bytes("snapshots/{name}") }
 
 pub fn names() -> List<Text> { main_host().run_function(() => io.list_names("snapshots")) }
 
+pub fn put_folder(name: Str) { put("{name}/inner.snap", upgraded_snapshot()) }
+
+pub fn put_link(name: Str, target: Str) {
+  main_host().run_function(() => {
+    file_details.make_symlink_below(io.Folder.open_to_edit("snapshots"), name, target)
+  })
+}
+
+pub fn put_pipe(name: Str) {
+  main_host().run_function(() => file_details.make_pipe("snapshots/{name}", 0o644))
+}
+
+// The program runs as user 0, who's held to a file's mode on the simulated disk.
 pub fn set_access(name: Str, user: u16, group: u16, mode: Int) {
   main_host().run_function(() => {
     store = io.Folder.open_to_edit("snapshots")

@@ -22,13 +22,17 @@ example 1 > main.stet
 stet run main.stet > printed.txt
 echo true | diff -u - printed.txt
 
-# The second rolls a mixed store back, and doing that again changes nothing.
+# The second rolls a mixed store back past entries that it can't use, and doing that again changes
+# nothing.
 golden=$package/tests/golden
 awk '{ print } /may read host.key/ { print "  may edit snapshots" }' package.stet > widened
 mv widened package.stet
 printf '\0\1\2\3\4\5\6\7\10\11\12\13\14\15\16\17' > host.key
 mkdir snapshots
 cp "$golden/v3.snap" "$golden/v4.snap" "$golden/v4_from_v1.snap" snapshots
+mkdir snapshots/lost+found
+ln -s v4_from_v1.snap snapshots/latest
+mkfifo snapshots/pipe
 example 2 > main.stet
 
 # It's the program that rollback/ tests and proves.
@@ -40,6 +44,9 @@ for _ in 1 2; do
   ./roll_back > printed.txt || status=$?
   [ "$status" = 1 ] || { echo "It exited with $status." >&2; exit 1; }
   diff -u - printed.txt <<'END'
+latest wasn't rolled back: it's a symbolic link, which isn't followed
+lost+found wasn't rolled back: it's a folder
+pipe wasn't rolled back: it's a pipe, a socket or a device that can't be used here
 v4.snap wasn't rolled back: the general section has state that the previous release can't hold
 END
   cmp snapshots/v3.snap "$golden/v3.snap"
