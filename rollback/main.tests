@@ -1,4 +1,4 @@
-import server/scenarios { CommandResult, run_command, write_file }
+import server/scenarios { CommandResult, main_host, run_command, write_file }
 import ./store {
   Kind, contents, halted_snapshot, metadata, names, old_snapshot, put, state, upgraded_snapshot,
 }
@@ -8,6 +8,10 @@ fn with_empty_store(scene: fn()) {
     store.make_empty_store()
     scene()
   })
+}
+
+fn names_in(outcome: CommandResult) -> List<Text> {
+  outcome.stdout.lines().map(line => "{line.cut_text(" wasn't rolled back: ").0}")
 }
 
 // Runs the program with the upgraded a.snap and z.snap around the store's other entries, and
@@ -84,8 +88,7 @@ test "a folder, links, a text file and a pipe are each named, and the run goes o
 
 test "a snapshot that can't be read, or can't be written, is named" with scenarios {
   with_empty_store(() => {
-    put("m.snap", upgraded_snapshot())
-    store.set_access("m.snap", 0, 0, each(0o000, 0o200, 0o444))
+    store.put_with_mode("m.snap", upgraded_snapshot(), each(0o000, 0o200, 0o444))
     before = state("m.snap")
     expect_only_named(["m.snap wasn't rolled back: access is denied"])
     expect state("m.snap") == before and contents("m.snap") == upgraded_snapshot()
@@ -116,7 +119,34 @@ test "each entry ends up old, or is named once and left as it was, and only then
     }
 
     expect names() == entries
-    expect outcome.stdout.lines().map(line => "{line.cut_text(" wasn't rolled back: ").0}") == named
+    expect names_in(outcome) == named
     expect outcome.exit_code == if named.is_empty() { 0 } else { 1 }
+  })
+}
+
+test "whichever call to the disk fails, a run that began names all that's still too new"
+    with scenarios {
+  with_empty_store(() => {
+    entries = ["a.snap", "m.snap", "z.snap"]
+    for name in entries { put(name, upgraded_snapshot()) }
+    before = entries.map(name => state(name))
+
+    calls_that_work = each(0..=150)
+    main_host().edit_disk(disk => { disk.failing_calls = [calls_that_work] })
+    outcome = run_command("")
+    unused = main_host().edit_disk(disk => replace(edit disk.failing_calls, []))
+    if calls_that_work == 150 { expect not unused.is_empty() }  // So no call was left out.
+
+    too_new = entries.filter(name => contents(name) != old_snapshot())
+    for i, name in entries {
+      if too_new.has(name) { expect state(name) == before[i] }
+    }
+
+    if too_new.size == entries.size {
+      expect outcome.exit_code == 1 and outcome.stderr != ""  // It lacked the key or the names.
+    } else {
+      expect too_new.size <= 1 and too_new.all(name => names_in(outcome).has(name))
+      expect too_new.is_empty() or outcome.exit_code == 1
+    }
   })
 }

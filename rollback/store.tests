@@ -43,6 +43,12 @@ pub table Kind | fate: Fate {
   cut_short    | :named
   text         | :named
   empty        | :named
+  folder       | :named
+  link         | :named
+  broken_link  | :named
+  pipe         | :named
+  unreadable   | :named
+  read_only    | :named
 }
 
 // Adds an entry of this kind. Any snapshot that can be rolled back has this TSC.
@@ -55,6 +61,12 @@ pub fn put_kind(name: Str, kind: Kind, tsc: u64 = 1) {
     :cut_short => put(name, upgraded_snapshot()[..848])
     :text => put(name, "Ask Ann before you touch these.")
     :empty => put(name, "")
+    :folder => put_folder(name)
+    :link => put_link(name, "vm-0")
+    :broken_link => put_link(name, "nothing")
+    :pipe => put_pipe(name)
+    :unreadable => put_with_mode(name, upgraded_snapshot(tsc), 0o200)
+    :read_only => put_with_mode(name, upgraded_snapshot(tsc), 0o444)
   }
 }
 
@@ -67,6 +79,11 @@ pub fn state(name: Str) -> (List<u8>?, unix.Metadata) {
 pub fn contents(name: Str) -> List<u8>? { read_file_bytes("snapshots/{name}") }
 
 pub fn names() -> List<Text> { main_host().run_function(() => io.list_names("snapshots")) }
+
+pub fn put_with_mode(name: Str, bytes: [u8], mode: Int) {
+  put(name, bytes)
+  set_access(name, 0, 0, mode)
+}
 
 pub fn put_folder(name: Str) { put("{name}/inner.snap", upgraded_snapshot()) }
 
