@@ -15,6 +15,7 @@
 12. No snapshot is written or loaded with two values for one MSR, whether both are in the list or one has a field of its own.
 13. No call uses the heap.
 14. README.md's rollback program exits with 0 only if it named nothing.
+15. After it has run with the hosts stopped, each entry of the store either is a snapshot that the previous release loads, or was named and left as it was.
 
 ## Other rules
 - Register values aren't judged. One that a processor would reject is saved and loaded as it is.

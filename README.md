@@ -139,21 +139,27 @@ fn main() -> u8 {
   }
 
   host = HostSecret(io.read("host.key"))
+  store = io.Folder.open_to_edit("snapshots")
   var exit_code: u8 = 0
-  for name in io.list_names("snapshots") {
-    snapshot = io.read("snapshots/{name}")
-    older = vcpusnap.roll_back(snapshot, host) catch e {
-      Console.print("{name} wasn't rolled back: {e}")
+  for name in store.list_names() {
+    roll_back_file(store, name, host) catch e {
+      reason = if e is io.Error(failure) { "{failure.reason}" } else { "{e}" }
+      Console.print("{name} wasn't rolled back: {reason}")
       exit_code = 1
-      continue
     }
-
-    io.save("snapshots/{name}", older.bytes())
   }
 
   exit_code
 }
+
+fn roll_back_file(store: io.Folder, name: Str, host: HostSecret) {
+  snapshot = store.read(name)
+  older = vcpusnap.roll_back(snapshot, host)
+  store.save(name, older.bytes())
+}
 ```
+
+It doesn't look inside folders or follow links. It names each one once, with a reason, leaves it as it is and goes on. So it does for a pipe, a socket, a snapshot that's refused, and any file that it can't read or replace.
 
 It exits with 1 if it named any entry, even a stray one, and otherwise with 0. So only downgrade your hosts after a 0.
 

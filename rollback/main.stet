@@ -8,17 +8,21 @@ fn main() -> u8 {
   }
 
   host = HostSecret(io.read("host.key"))
+  store = io.Folder.open_to_edit("snapshots")
   var exit_code: u8 = 0
-  for name in io.list_names("snapshots") {
-    snapshot = io.read("snapshots/{name}")
-    older = vcpusnap.roll_back(snapshot, host) catch e {
-      Console.print("{name} wasn't rolled back: {e}")
+  for name in store.list_names() {
+    roll_back_file(store, name, host) catch e {
+      reason = if e is io.Error(failure) { "{failure.reason}" } else { "{e}" }
+      Console.print("{name} wasn't rolled back: {reason}")
       exit_code = 1
-      continue
     }
-
-    io.save("snapshots/{name}", older.bytes())
   }
 
   exit_code
+}
+
+fn roll_back_file(store: io.Folder, name: Str, host: HostSecret) {
+  snapshot = store.read(name)
+  older = vcpusnap.roll_back(snapshot, host)
+  store.save(name, older.bytes())
 }
