@@ -32,6 +32,7 @@ mkdir snapshots
 cp "$golden/v3.snap" "$golden/v4.snap" "$golden/v4_from_v1.snap" snapshots
 mkdir snapshots/lost+found
 ln -s v4_from_v1.snap snapshots/latest
+truncate -s 32G snapshots/m.mem  # It's sparse, so it takes no room.
 mkfifo snapshots/pipe
 example 2 > main.stet
 
@@ -46,10 +47,12 @@ for _ in 1 2; do
   diff -u - printed.txt <<'END'
 latest wasn't rolled back: it's a symbolic link, which isn't followed
 lost+found wasn't rolled back: it's a folder
+m.mem wasn't rolled back: it's too large
 pipe wasn't rolled back: it's a pipe, a socket or a device that can't be used here
 v4.snap wasn't rolled back: the general section has state that the previous release can't hold
 END
   cmp snapshots/v3.snap "$golden/v3.snap"
   cmp snapshots/v4.snap "$golden/v4.snap"
   cmp snapshots/v4_from_v1.snap "$golden/v1.snap"
+  [ "$(wc -c < snapshots/m.mem)" -eq $((32 << 30)) ]
 done
