@@ -1,6 +1,7 @@
 // Rolls back each snapshot in snapshots/, and names every entry that it fails on.
 import io
-import vcpusnap { HostSecret }
+import system { Fs }
+import vcpusnap { HostSecret, snapshot_size }
 
 fn main() -> u8 {
   claim if succeeds {
@@ -22,6 +23,10 @@ fn main() -> u8 {
 }
 
 fn roll_back_file(store: io.Folder, name: Str, host: HostSecret) {
+  // A store may hold files that are larger than memory.
+  claim never uses Fs.read except [io.Folder.read]
+  claim before io.Folder.read(_, _, max_bytes) { max_bytes <= snapshot_size }
+
   snapshot = store.read(name)
   older = vcpusnap.roll_back(snapshot, host)
   store.save(name, older.bytes())

@@ -41,6 +41,7 @@ pub table Kind | fate: Fate {
   halted       | :named
   other_secret | :named
   cut_short    | :named
+  too_long     | :named
   text         | :named
   empty        | :named
   folder       | :named
@@ -59,6 +60,7 @@ pub fn put_kind(name: Str, kind: Kind, tsc: u64 = 1) {
     :halted => put(name, halted_snapshot())
     :other_secret => put(name, tagged(3, parts(vcpusnap.power_on(3, 1), previous), [7; 16]))
     :cut_short => put(name, upgraded_snapshot()[..848])
+    :too_long => put(name, upgraded_snapshot() + [0])
     :text => put(name, "Ask Ann before you touch these.")
     :empty => put(name, "")
     :folder => put_folder(name)
