@@ -158,13 +158,13 @@ fn roll_back_file(store: io.Folder, name: Str, host: HostSecret) {
   claim never uses Fs.read except [io.Folder.read]
   claim before io.Folder.read(_, _, max_bytes) { max_bytes <= snapshot_size }
 
-  snapshot = store.read(name)
+  snapshot = store.read(name, snapshot_size)
   older = vcpusnap.roll_back(snapshot, host)
   store.save(name, older.bytes())
 }
 ```
 
-It doesn't look inside folders or follow links. It names each one once, with a reason, leaves it as it is and goes on. So it does for a pipe, a socket, a snapshot that's refused, and any file that it can't read or replace.
+It doesn't look inside folders or follow links. It names each one once, with a reason, leaves it as it is and goes on. So it does for a pipe, a socket, a snapshot that's refused, and any file that it can't read or replace. A file of over 4,230 bytes, such as a guest's memory image, is named as too large without being read in.
 
 It exits with 1 if it named any entry, even a stray one, and otherwise with 0. So only downgrade your hosts after a 0.
 

@@ -27,7 +27,7 @@ fn roll_back_file(store: io.Folder, name: Str, host: HostSecret) {
   claim never uses Fs.read except [io.Folder.read]
   claim before io.Folder.read(_, _, max_bytes) { max_bytes <= snapshot_size }
 
-  snapshot = store.read(name)
+  snapshot = store.read(name, snapshot_size)
   older = vcpusnap.roll_back(snapshot, host)
   store.save(name, older.bytes())
 }
