@@ -1,3 +1,4 @@
+import sim
 import server/scenarios { CommandResult, main_host, run_command, write_file }
 import ./store {
   Kind, contents, halted_snapshot, metadata, names, old_snapshot, put, state, upgraded_snapshot,
@@ -25,6 +26,22 @@ fn expect_only_named(lines: [Str]) {
 
 test "an empty store is a success" with scenarios {
   with_empty_store(() => { expect run_command("") == CommandResult {} })
+}
+
+test "an old snapshot stays the very same file, and a second run writes nothing" with scenarios {
+  with_empty_store(() => {
+    put("a.snap", upgraded_snapshot(1))
+    put("o.snap", old_snapshot(2))
+    put("z.snap", upgraded_snapshot(3))
+    untouched = state("o.snap")
+    expect run_command("") == CommandResult {}
+    expect contents("a.snap") == old_snapshot(1) and contents("z.snap") == old_snapshot(3)
+    expect state("o.snap") == untouched
+
+    after_first = names().map(name => state(name))
+    expect run_command("") == CommandResult {}
+    expect names().map(name => state(name)) == after_first
+  })
 }
 
 test "a snapshot that's rolled back keeps its owner and mode" with scenarios {
@@ -92,6 +109,50 @@ test "a snapshot that can't be read, or can't be written, is named" with scenari
     before = state("m.snap")
     expect_only_named(["m.snap wasn't rolled back: access is denied"])
     expect state("m.snap") == before and contents("m.snap") == upgraded_snapshot()
+  })
+}
+
+// ## A host that's still saving
+
+const most_operations = 40  // More file operations than a store of one snapshot takes.
+
+// Runs the program, and has `act` run just before that file operation. Its result is none if the
+// program had ended by then.
+fn run_interrupted<T>(operation: Int, act: concurrent fn() -> T) -> (CommandResult, T?) {
+  (outcome, acted) = sim.pause_at_file_operation(operation, 1m, () => run_command(""), _ => act())
+  if operation == most_operations { expect acted is none }  // So no operation is left out.
+  (outcome, acted)
+}
+
+test "an old snapshot that's saved at any moment of the run is kept" with scenarios {
+  with_empty_store(() => {
+    put("vm.snap", old_snapshot(1))
+    (outcome, saved) = run_interrupted(each(1..=most_operations), () => {
+      store.rename_over("vm.snap", old_snapshot(2))
+    })
+
+    if saved is none { return }
+    expect contents("vm.snap") == old_snapshot(2) and outcome == CommandResult {}
+  })
+}
+
+test "an upgraded one that's saved before the program starts to write is kept" with scenarios {
+  with_empty_store(() => {
+    put("vm.snap", upgraded_snapshot(1))
+    (outcome, was_in_time) = run_interrupted(each(1..=most_operations), () => {
+      is_in_time = names() == ["vm.snap"] and contents("vm.snap") == upgraded_snapshot(1)
+      store.rename_over("vm.snap", upgraded_snapshot(2))
+      is_in_time
+    })
+
+    if was_in_time != true { return }
+    expect names() == ["vm.snap"]
+    if contents("vm.snap") == old_snapshot(2) {
+      expect outcome == CommandResult {}
+    } else {
+      expect contents("vm.snap") == upgraded_snapshot(2) and outcome.exit_code == 1
+      expect outcome.stdout == "vm.snap wasn't rolled back: it has changed since it was read\n"
+    }
   })
 }
 

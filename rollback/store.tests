@@ -82,6 +82,12 @@ pub fn contents(name: Str) -> List<u8>? { read_file_bytes("snapshots/{name}") }
 
 pub fn names() -> List<Text> { main_host().run_function(() => io.list_names("snapshots")) }
 
+// Saves as a host does, by renaming a new file over the old one.
+pub fn rename_over(name: Str, bytes: [u8]) {
+  write_file("incoming", bytes)
+  main_host().run_function(() => io.rename("incoming", "snapshots/{name}", durable: false))
+}
+
 pub fn put_with_mode(name: Str, bytes: [u8], mode: Int) {
   put(name, bytes)
   set_access(name, 0, 0, mode)
