@@ -156,6 +156,49 @@ test "an upgraded one that's saved before the program starts to write is kept" w
   })
 }
 
+type Change = renamed_over | written_in_place | removed | made_private
+
+fn Change.make(self) {
+  match self {
+    :renamed_over => store.rename_over("vm.snap", upgraded_snapshot(2))
+    :written_in_place => store.write_in_place("vm.snap", upgraded_snapshot(2))
+    :removed => scenarios.remove_file("snapshots/vm.snap")
+    :made_private => store.set_access("vm.snap", 0, 0, 0o600)
+  }
+}
+
+fn Change.has_lasted(self) -> Bool {
+  match self {
+    :renamed_over | :written_in_place => contents("vm.snap") is some(bytes)
+      and (bytes == upgraded_snapshot(2) or bytes == old_snapshot(2))
+    :removed => names().is_empty()
+    :made_private => metadata("vm.snap").mode == 0o600
+  }
+}
+
+test "no change is undone, but in the instant between the last check and the rename"
+    with scenarios {
+  with_empty_store(() => {
+    change = each(Change.all)
+    var undone_at = List<Int>(), rename_at = 0
+    for operation in 1..=most_operations {
+      store.put_with_mode("vm.snap", upgraded_snapshot(1), 0o644)
+      (_, was_replaced) = run_interrupted(operation, () => {
+        is_replaced = contents("vm.snap") == old_snapshot(1)
+        change.make()
+        is_replaced
+      })
+
+      if was_replaced is none { continue }
+      if was_replaced == false { rename_at = operation }
+      if not change.has_lasted() { undone_at.push(operation) }
+    }
+
+    // std takes three operations to give a finished draft its name.
+    expect undone_at.filter(operation => not (rename_at - 3 < operation <= rename_at)) == []
+  })
+}
+
 // ## Any store
 
 type Kinds = List<Kind> where it.size <= 8
@@ -171,12 +214,9 @@ test "each entry ends up old, or is named once and left as it was, and only then
     outcome = run_command("")
     var named = List<Text>()
     for i, name in entries {
-      if kinds[i].fate is :named {
-        named.push(name)
-        expect state(name) == before[i]
-      } else {
-        expect contents(name) == old_snapshot(u64(i))
-      }
+      fate = kinds[i].fate
+      if fate is :named { named.push(name) } else { expect contents(name) == old_snapshot(u64(i)) }
+      if fate is not :rolled_back { expect state(name) == before[i] }
     }
 
     expect names() == entries

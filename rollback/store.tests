@@ -35,27 +35,29 @@ pub fn put(name: Str, bytes: [u8]) { write_file("snapshots/{name}", bytes) }
 // What a store may hold, and what the program has to do with it.
 pub type Fate = kept | rolled_back | named
 
-pub table Kind | fate: Fate {
-  old_file     | :kept
-  upgraded     | :rolled_back
-  halted       | :named
-  other_secret | :named
-  cut_short    | :named
-  too_long     | :named
-  text         | :named
-  empty        | :named
-  folder       | :named
-  link         | :named
-  broken_link  | :named
-  pipe         | :named
-  unreadable   | :named
-  read_only    | :named
+pub table Kind  | fate: Fate {
+  old_file      | :kept
+  read_only_old | :kept
+  upgraded      | :rolled_back
+  halted        | :named
+  other_secret  | :named
+  cut_short     | :named
+  too_long      | :named
+  text          | :named
+  empty         | :named
+  folder        | :named
+  link          | :named
+  broken_link   | :named
+  pipe          | :named
+  unreadable    | :named
+  read_only     | :named
 }
 
 // Adds an entry of this kind. Any snapshot that can be rolled back has this TSC.
 pub fn put_kind(name: Str, kind: Kind, tsc: u64 = 1) {
   match kind {
     :old_file => put(name, old_snapshot(tsc))
+    :read_only_old => put_with_mode(name, old_snapshot(tsc), 0o444)
     :upgraded => put(name, upgraded_snapshot(tsc))
     :halted => put(name, halted_snapshot())
     :other_secret => put(name, tagged(3, parts(vcpusnap.power_on(3, 1), previous), [7; 16]))
@@ -86,6 +88,12 @@ pub fn names() -> List<Text> { main_host().run_function(() => io.list_names("sna
 pub fn rename_over(name: Str, bytes: [u8]) {
   write_file("incoming", bytes)
   main_host().run_function(() => io.rename("incoming", "snapshots/{name}", durable: false))
+}
+
+pub fn write_in_place(name: Str, bytes: [u8]) {
+  main_host().run_function(() => {
+    io.open_to_write("snapshots/{name}", durable: false).write_at(0, bytes)
+  })
 }
 
 pub fn put_with_mode(name: Str, bytes: [u8], mode: Int) {
