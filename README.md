@@ -126,12 +126,15 @@ The demo resumes an old snapshot and refuses an altered one:
 Saving or loading a vCPU takes about 3 µs on a recent Xeon, most of it in SipHash. With all 256 MSRs, a load takes about 20 µs, since it looks for repeats. A rollback takes about 5 µs. bench/main.stet measures that.
 
 ## Rolling back
-The previous release reads versions up to general 2, control 3, vector 3 and timer 2, so it refuses what `save` and `upgrade` write. Before your hosts go back to it, roll their snapshots back with this release. This does that to each file in snapshots/, once you add `may edit snapshots` to your limits:
+The previous release reads versions up to general 2, control 3, vector 3 and timer 2, so it refuses what `save` and `upgrade` write. Before your hosts go back to it, **stop them from saving,** and then roll their snapshots back with this release. This does that to each file in snapshots/, once you add `may edit snapshots` to your limits:
 
 ```stet
 // Rolls back each snapshot in snapshots/, and names every entry that it fails on.
+import file_changes { SaveOptions }
+import file_details
 import io
 import system { Fs }
+import unix { Metadata }
 import local/vcpusnap { HostSecret, snapshot_size }
 
 fn main() -> u8 {
@@ -150,6 +153,7 @@ fn main() -> u8 {
     }
   }
 
+  store.sync()
   exit_code
 }
 
@@ -158,15 +162,37 @@ fn roll_back_file(store: io.Folder, name: Str, host: HostSecret) {
   claim never uses Fs.read except [io.Folder.read]
   claim before io.Folder.read(_, _, max_bytes) { max_bytes <= snapshot_size }
 
+  was = file_details.metadata_in(store, name) else fail store.error(name, :missing)
   snapshot = store.read(name, snapshot_size)
   older = vcpusnap.roll_back(snapshot, host)
-  store.save(name, older.bytes())
+  if older.bytes() == snapshot { return }
+
+  file_changes.with_uncommitted_file_in(store, name, SaveOptions {}, draft => {
+    draft.file.write_at(0, older.bytes())
+    draft.file.sync()
+
+    // A save between this check and the commit is lost, so nothing slow may come between them.
+    if not is_unchanged(store, name, snapshot, was) { fail store.error(name, :changed) }
+    draft.commit_unsynced()
+  })
+}
+
+// Metadata alone would miss a write within one tick of the disk's clock. The two fields that are
+// left out can change without one.
+fn is_unchanged(store: io.Folder, name: Str, snapshot: [u8], was: Metadata) -> Bool {
+  store.read(name, snapshot_size) == snapshot
+    and file_details.metadata_in(store, name) is some(now)
+    and Metadata { ..now, accessed: was.accessed, blocks: was.blocks } == was
 }
 ```
 
 It doesn't look inside folders or follow links. It names each one once, with a reason, leaves it as it is and goes on. So it does for a pipe, a socket, a snapshot that's refused, and any file that it can't read or replace. A file of over 4,230 bytes, such as a guest's memory image, is named as too large without being read in.
 
 It exits with 1 if it named any entry, even a stray one, and otherwise with 0. So only downgrade your hosts after a 0.
+
+It never writes a file that needs no change. It replaces any other in one step, so none is left half written, and only after a last check that it hasn't changed since it was read. If it has, it's named and left. But that doesn't make it safe for hosts to go on saving:
+- **A save can still be lost, with no warning,** if it lands between that check and the replacement, or if a host has the file open and writes to it afterwards. The file then has the older state, with tags that match, and the guest would resume from that.
+- A snapshot that's saved after its turn, or under a new name, stays too new. It isn't named, so the exit code may be 0.
 
 | A snapshot that | Comes back |
 |-|-|

@@ -1,6 +1,9 @@
 // Rolls back each snapshot in snapshots/, and names every entry that it fails on.
+import file_changes { SaveOptions }
+import file_details
 import io
 import system { Fs }
+import unix { Metadata }
 import vcpusnap { HostSecret, snapshot_size }
 
 fn main() -> u8 {
@@ -19,6 +22,7 @@ fn main() -> u8 {
     }
   }
 
+  store.sync()
   exit_code
 }
 
@@ -27,7 +31,25 @@ fn roll_back_file(store: io.Folder, name: Str, host: HostSecret) {
   claim never uses Fs.read except [io.Folder.read]
   claim before io.Folder.read(_, _, max_bytes) { max_bytes <= snapshot_size }
 
+  was = file_details.metadata_in(store, name) else fail store.error(name, :missing)
   snapshot = store.read(name, snapshot_size)
   older = vcpusnap.roll_back(snapshot, host)
-  store.save(name, older.bytes())
+  if older.bytes() == snapshot { return }
+
+  file_changes.with_uncommitted_file_in(store, name, SaveOptions {}, draft => {
+    draft.file.write_at(0, older.bytes())
+    draft.file.sync()
+
+    // A save between this check and the commit is lost, so nothing slow may come between them.
+    if not is_unchanged(store, name, snapshot, was) { fail store.error(name, :changed) }
+    draft.commit_unsynced()
+  })
+}
+
+// Metadata alone would miss a write within one tick of the disk's clock. The two fields that are
+// left out can change without one.
+fn is_unchanged(store: io.Folder, name: Str, snapshot: [u8], was: Metadata) -> Bool {
+  store.read(name, snapshot_size) == snapshot
+    and file_details.metadata_in(store, name) is some(now)
+    and Metadata { ..now, accessed: was.accessed, blocks: was.blocks } == was
 }
