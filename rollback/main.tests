@@ -1,4 +1,6 @@
 import sim
+import system { FileTime }
+import time
 import server/scenarios { CommandResult, main_host, run_command, write_file }
 import ./store {
   Kind, contents, halted_snapshot, metadata, names, old_snapshot, put, state, upgraded_snapshot,
@@ -53,6 +55,23 @@ test "a snapshot that's rolled back keeps its owner and mode" with scenarios {
     expect names() == ["a.snap"] and contents("a.snap") == old_snapshot()
     now = metadata("a.snap")
     expect (now.user, now.group, now.mode) == (1000, 36, mode)
+  })
+}
+
+test "a stale snapshot doesn't come to look the newest" with scenarios {
+  with_empty_store(() => {
+    put("vm-8.snap", upgraded_snapshot())
+    put("vm-9.snap", old_snapshot())
+    put("vm-10.snap", old_snapshot())
+    entries = ["vm-8.snap", "vm-9.snap", "vm-10.snap"]
+    times = ["2026-10-26", "2026-11-30", "2027-01-03"].map(day => {
+      FileTime.of(time.parse("{day}T09:30:00Z") else panic("it's a date"))
+    })
+
+    for i, name in entries { store.set_modified(name, times[i]) }
+    expect run_command("") == CommandResult {}
+    expect contents("vm-8.snap") == old_snapshot() and metadata("vm-8.snap").size == 848
+    expect entries.map(name => metadata(name).modified) == times
   })
 }
 

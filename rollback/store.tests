@@ -121,6 +121,12 @@ pub fn set_access(name: Str, user: u16, group: u16, mode: Int) {
   })
 }
 
+pub fn set_modified(name: Str, modified: FileTime) {
+  main_host().run_function(() => {
+    file_details.set_metadata(io.Folder.open_to_edit("snapshots"), name, modified: modified)
+  })
+}
+
 pub fn metadata(name: Str) -> unix.Metadata {
   found = main_host().run_function(() => {
     file_details.metadata_in(io.Folder.open_to_read("snapshots"), name)

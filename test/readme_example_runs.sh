@@ -30,6 +30,8 @@ mv widened package.stet
 printf '\0\1\2\3\4\5\6\7\10\11\12\13\14\15\16\17' > host.key
 mkdir snapshots
 cp "$golden/v3.snap" "$golden/v4.snap" "$golden/v4_from_v1.snap" snapshots
+touch -d "2026-10-26 09:30:00.123456789" snapshots/*
+modified=$(stat -c %y snapshots/*.snap)
 mkdir snapshots/lost+found
 ln -s v4_from_v1.snap snapshots/latest
 truncate -s 32G snapshots/m.mem  # It's sparse, so it takes no room.
@@ -54,5 +56,6 @@ END
   cmp snapshots/v3.snap "$golden/v3.snap"
   cmp snapshots/v4.snap "$golden/v4.snap"
   cmp snapshots/v4_from_v1.snap "$golden/v1.snap"
+  [ "$(stat -c %y snapshots/*.snap)" = "$modified" ]
   [ "$(wc -c < snapshots/m.mem)" -eq $((32 << 30)) ]
 done
