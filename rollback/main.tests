@@ -3,7 +3,8 @@ import system { FileTime }
 import time
 import server/scenarios { CommandResult, main_host, run_command, write_file }
 import ./store {
-  Kind, contents, halted_snapshot, metadata, names, old_snapshot, put, state, upgraded_snapshot,
+  Kind, contents, halted_snapshot, label, metadata, names, old_snapshot, put, state,
+  upgraded_snapshot,
 }
 
 fn with_empty_store(scene: fn()) {
@@ -220,25 +221,32 @@ test "no change is undone, but in the instant between the last check and the ren
 
 // ## Any store
 
-type Kinds = List<Kind> where it.size <= 8
+data Entry { kind: Kind, seconds: i32, nanos: Nanos }
+type Nanos = Int where 0 <= it < 1_000_000_000
+type Entries = List<Entry> where it.size <= 8
 
 test "each entry ends up old, or is named once and left as it was, and only then is it a failure" (
-  kinds: Kinds,
+  drawn: Entries,
 ) with scenarios {
   with_empty_store(() => {
-    entries = List.filled_by(kinds.size, i => "vm-{i}")
-    for i, name in entries { store.put_kind(name, kinds[i], u64(i)) }
+    entries = List.filled_by(drawn.size, i => "vm-{i}")
+    for i, name in entries {
+      store.put_kind(name, drawn[i].kind, u64(i))
+      store.set_modified(name, FileTime.from_seconds(drawn[i].seconds, drawn[i].nanos))
+    }
+
+    labels = entries.map(name => label(name))
     before = entries.map(name => state(name))
 
     outcome = run_command("")
     var named = List<Text>()
     for i, name in entries {
-      fate = kinds[i].fate
+      fate = drawn[i].kind.fate
       if fate is :named { named.push(name) } else { expect contents(name) == old_snapshot(u64(i)) }
       if fate is not :rolled_back { expect state(name) == before[i] }
     }
 
-    expect names() == entries
+    expect names() == entries and entries.map(name => label(name)) == labels
     expect names_in(outcome) == named
     expect outcome.exit_code == if named.is_empty() { 0 } else { 1 }
   })
@@ -268,5 +276,32 @@ test "whichever call to the disk fails, a run that began names all that's still 
       expect too_new.size <= 1 and too_new.all(name => names_in(outcome).has(name))
       expect too_new.is_empty() or outcome.exit_code == 1
     }
+  })
+}
+
+test "a kill, a power cut or a bad disk leaves each file whole, with its time, owner and mode"
+    with scenarios {
+  with_empty_store(() => {
+    entries = ["a.snap", "z.snap"]
+    for name in entries {
+      put(name, upgraded_snapshot())
+      store.set_access(name, 1000, 36, 0o640)
+      store.set_modified(name, FileTime.from_seconds(1_793_007_000, 5))
+    }
+
+    main_host().run_function(() => io.sync_tree("snapshots"))
+    labels = entries.map(name => label(name))
+
+    _ = simulate(() => run_command(""))
+    expect entries.map(name => label(name)) == labels
+    for name in entries {
+      expect contents(name) == upgraded_snapshot() or contents(name) == old_snapshot()
+    }
+
+    // Another run finishes the job, for good.
+    _ = run_command("")
+    scenarios.power_loss()
+    expect entries.map(name => label(name)) == labels
+    for name in entries { expect contents(name) == old_snapshot() }
   })
 }

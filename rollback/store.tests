@@ -80,6 +80,12 @@ pub fn state(name: Str) -> (List<u8>?, unix.Metadata) {
   (contents(name), unix.Metadata { ..metadata(name), accessed: FileTime.from_seconds(0) })
 }
 
+// What even a file that's rolled back has to keep.
+pub fn label(name: Str) -> (FileTime, Int, Int, Int) {
+  now = metadata(name)
+  (now.modified, now.user, now.group, now.mode)
+}
+
 pub fn contents(name: Str) -> List<u8>? { read_file_bytes("snapshots/{name}") }
 
 pub fn names() -> List<Text> { main_host().run_function(() => io.list_names("snapshots")) }
