@@ -16,7 +16,7 @@
 13. No call uses the heap.
 14. README.md's rollback program exits with 0 only if it named nothing.
 15. After it has run with the hosts stopped, each entry of the store either is a snapshot that the previous release loads, or was named and left as it was.
-16. It never writes a file that needs no change, and never leaves one half written.
+16. It never writes a file that needs no change, and never leaves one half written. Every file keeps its owner, mode and modification time.
 
 ## Other rules
 - Register values aren't judged. One that a processor would reject is saved and loaded as it is.

@@ -133,7 +133,7 @@ The previous release reads versions up to general 2, control 3, vector 3 and tim
 import file_changes { SaveOptions }
 import file_details
 import io
-import system { Fs }
+import system { Disk, Fs, OpenFile }
 import unix { Metadata }
 import local/vcpusnap { HostSecret, snapshot_size }
 
@@ -168,13 +168,20 @@ fn roll_back_file(store: io.Folder, name: Str, host: HostSecret) {
   if older.bytes() == snapshot { return }
 
   file_changes.with_uncommitted_file_in(store, name, SaveOptions {}, draft => {
-    draft.file.write_at(0, older.bytes())
-    draft.file.sync()
+    write_draft(draft.file, older.bytes(), was)
 
     // A save between this check and the commit is lost, so nothing slow may come between them.
     if not is_unchanged(store, name, snapshot, was) { fail store.error(name, :changed) }
     draft.commit_unsynced()
   })
+}
+
+fn write_draft(file: OpenFile, bytes: [u8], was: Metadata) {
+  file.write_at(0, bytes)
+  file_details.set_metadata(file, modified: was.modified)
+
+  // `file.sync()` would leave the time out.
+  if Disk.sync(file, whole: true) is :failed(reason) { fail reason }
 }
 
 // Metadata alone would miss a write within one tick of the disk's clock. The two fields that are
@@ -190,7 +197,7 @@ It doesn't look inside folders or follow links. It names each one once, with a r
 
 It exits with 1 if it named any entry, even a stray one, and otherwise with 0. So only downgrade your hosts after a 0.
 
-It never writes a file that needs no change. It replaces any other in one step, so none is left half written, and only after a last check that it hasn't changed since it was read. If it has, it's named and left. But that doesn't make it safe for hosts to go on saving:
+Every file keeps its owner, mode and modification time. It never writes a file that needs no change. It replaces any other in one step, so none is left half written, and only after a last check that it hasn't changed since it was read. If it has, it's named and left. But that doesn't make it safe for hosts to go on saving:
 - **A save can still be lost, with no warning,** if it lands between that check and the replacement, or if a host has the file open and writes to it afterwards. The file then has the older state, with tags that match, and the guest would resume from that.
 - A snapshot that's saved after its turn, or under a new name, stays too new. It isn't named, so the exit code may be 0.
 

@@ -2,7 +2,7 @@
 import file_changes { SaveOptions }
 import file_details
 import io
-import system { Fs }
+import system { Disk, Fs, OpenFile }
 import unix { Metadata }
 import vcpusnap { HostSecret, snapshot_size }
 
@@ -37,13 +37,20 @@ fn roll_back_file(store: io.Folder, name: Str, host: HostSecret) {
   if older.bytes() == snapshot { return }
 
   file_changes.with_uncommitted_file_in(store, name, SaveOptions {}, draft => {
-    draft.file.write_at(0, older.bytes())
-    draft.file.sync()
+    write_draft(draft.file, older.bytes(), was)
 
     // A save between this check and the commit is lost, so nothing slow may come between them.
     if not is_unchanged(store, name, snapshot, was) { fail store.error(name, :changed) }
     draft.commit_unsynced()
   })
+}
+
+fn write_draft(file: OpenFile, bytes: [u8], was: Metadata) {
+  file.write_at(0, bytes)
+  file_details.set_metadata(file, modified: was.modified)
+
+  // `file.sync()` would leave the time out.
+  if Disk.sync(file, whole: true) is :failed(reason) { fail reason }
 }
 
 // Metadata alone would miss a write within one tick of the disk's clock. The two fields that are
