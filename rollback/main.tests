@@ -132,6 +132,19 @@ test "a snapshot that can't be read, or can't be written, is named" with scenari
   })
 }
 
+test "a colleague's snapshot is named, since its replacement couldn't be theirs" with scenarios {
+  with_empty_store(() => {
+    put("m.snap", upgraded_snapshot())
+    store.set_access("m.snap", 1000, 0, 0o664)
+    before = state("m.snap")
+    main_host().edit_disk(disk => { disk.user = 1001 })
+    outcome = run_command("")
+    expect metadata("m.snap").user == 1000 and state("m.snap") == before
+    expect outcome.stdout == "m.snap wasn't rolled back: access is denied\n"
+    expect outcome.exit_code == 1
+  })
+}
+
 // ## A host that's still saving
 
 const most_operations = 40  // More file operations than a store of one snapshot takes.
