@@ -47,15 +47,23 @@ test "an old snapshot stays the very same file, and a second run writes nothing"
   })
 }
 
-test "a snapshot that's rolled back keeps its owner and mode" with scenarios {
+test "a snapshot keeps its owner, group and mode, whoever runs the program" with scenarios {
   with_empty_store(() => {
-    mode = each(0o600, 0o640, 0o666)
+    user = each(0, 1000, 1001)
+    group: u16 = each(0, 36)
+    mode = each(0o600, 0o640, 0o666, 0o6750)
     put("a.snap", upgraded_snapshot())
-    store.set_access("a.snap", 1000, 36, mode)
-    expect run_command("") == CommandResult {}
-    expect names() == ["a.snap"] and contents("a.snap") == old_snapshot()
+    store.set_access("a.snap", 1000, group, mode)
+    main_host().edit_disk(disk => { disk.user = user })  // They're all in group 0.
+
+    outcome = run_command("")
     now = metadata("a.snap")
-    expect (now.user, now.group, now.mode) == (1000, 36, mode)
+    expect names() == ["a.snap"] and (now.user, now.group, now.mode) == (1000, Int(group), mode)
+    if user == 0 or (user == 1000 and group == 0) {
+      expect outcome == CommandResult {} and contents("a.snap") == old_snapshot()
+    } else {
+      expect names_in(outcome) == ["a.snap"] and contents("a.snap") == upgraded_snapshot()
+    }
   })
 }
 
