@@ -178,7 +178,10 @@ fn roll_back_file(store: io.Folder, name: Str, host: HostSecret) {
 
 fn write_draft(file: OpenFile, bytes: [u8], was: Metadata) {
   file.write_at(0, bytes)
-  file_details.set_metadata(file, modified: was.modified)
+
+  // This fails if the file can't keep its owner, where a plain save would make it this user's.
+  Metadata { mode, modified, user, group, .. } = was
+  file_details.set_metadata(file, mode: mode, modified: modified, user: user, group: group)
 
   // `file.sync()` would leave the time out.
   if Disk.sync(file, whole: true) is :failed(reason) { fail reason }
@@ -197,8 +200,8 @@ It doesn't look inside folders or follow links. It names each one once, with a r
 
 It exits with 1 if it named any entry, even a stray one, and otherwise with 0. So only downgrade your hosts after a 0.
 
-Every file keeps its owner, mode and modification time. It never writes a file that needs no change. It replaces any other in one step, so none is left half written, and only after a last check that it hasn't changed since it was read. If it has, it's named and left. But that doesn't make it safe for hosts to go on saving:
-- **A save can still be lost, with no warning,** if it lands between that check and the replacement, or if a host has the file open and writes to it afterwards. The file then has the older state, with tags that match, and the guest would resume from that.
+Every file keeps its owner, mode and modification time, so run it as root or as the snapshots' owner, since it names a file whose owner or group it can't keep. It never writes a file that needs no change. It replaces any other in one step, so none is left half written, and only after a last check that it hasn't changed since it was read. If it has, it's named and left. But that doesn't make it safe for hosts to go on saving:
+- **A save can still be lost, with no warning,** if it lands in the instant from that check to the replacement, or if a host has the file open and writes to it afterwards. The file then has the older state, with tags that match, and the guest would resume from that.
 - A snapshot that's saved after its turn, or under a new name, stays too new. It isn't named, so the exit code may be 0.
 
 | A snapshot that | Comes back |

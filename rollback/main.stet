@@ -47,7 +47,10 @@ fn roll_back_file(store: io.Folder, name: Str, host: HostSecret) {
 
 fn write_draft(file: OpenFile, bytes: [u8], was: Metadata) {
   file.write_at(0, bytes)
-  file_details.set_metadata(file, modified: was.modified)
+
+  // This fails if the file can't keep its owner, where a plain save would make it this user's.
+  Metadata { mode, modified, user, group, .. } = was
+  file_details.set_metadata(file, mode: mode, modified: modified, user: user, group: group)
 
   // `file.sync()` would leave the time out.
   if Disk.sync(file, whole: true) is :failed(reason) { fail reason }

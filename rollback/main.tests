@@ -235,8 +235,10 @@ test "no change is undone, but in the instant between the last check and the ren
       if not change.has_lasted() { undone_at.push(operation) }
     }
 
-    // std takes three operations to give a finished draft its name.
-    expect undone_at.filter(operation => not (rename_at - 3 < operation <= rename_at)) == []
+    // std takes three operations to give a draft its name. The check reads the bytes one operation
+    // before that, and they're all that shows a write in the same tick as the one before it.
+    instant = if change is :written_in_place { 4 } else { 3 }
+    expect undone_at.filter(operation => not (rename_at - instant < operation <= rename_at)) == []
   })
 }
 
