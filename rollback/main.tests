@@ -302,6 +302,15 @@ test "whichever call to the disk fails, a run that began names all that's still 
   })
 }
 
+test "after a kill at any moment, the next run finishes the job and names nothing" with scenarios {
+  with_empty_store(() => {
+    put("vm.snap", upgraded_snapshot())
+    _ = run_interrupted(each(1..=most_operations), () => scenarios.kill())
+    expect run_command("") == CommandResult {}
+    expect names() == ["vm.snap"] and contents("vm.snap") == old_snapshot()
+  })
+}
+
 test "a kill, a power cut or a bad disk leaves each file whole, with its time, owner and mode"
     with scenarios {
   with_empty_store(() => {
