@@ -311,10 +311,19 @@ test "after a kill at any moment, the next run finishes the job and names nothin
   })
 }
 
+test "a file that only looks like a draft is named and left like any other" with scenarios {
+  with_empty_store(() => {
+    name = ".gone.snap.e7bd8b972908b192.saving~"
+    put(name, "")
+    expect_only_named(["{name} wasn't rolled back: this isn't a vCPU snapshot"])
+    expect names().has(name)
+  })
+}
+
 test "a kill, a power cut or a bad disk leaves each file whole, with its time, owner and mode"
     with scenarios {
   with_empty_store(() => {
-    entries = ["a.snap", "z.snap"]
+    entries: List<Text> = ["a.snap", "z.snap"]
     for name in entries {
       put(name, upgraded_snapshot())
       store.set_access(name, 1000, 36, 0o640)
@@ -330,8 +339,8 @@ test "a kill, a power cut or a bad disk leaves each file whole, with its time, o
       expect contents(name) == upgraded_snapshot() or contents(name) == old_snapshot()
     }
 
-    // Another run finishes the job, for good.
-    _ = run_command("")
+    // Another run finishes the job, for good, and leaves no trace of the first.
+    expect run_command("") == CommandResult {} and names() == entries
     scenarios.power_loss()
     expect entries.map(name => label(name)) == labels
     for name in entries { expect contents(name) == old_snapshot() }
