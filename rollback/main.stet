@@ -1,6 +1,7 @@
 // Rolls back each snapshot in snapshots/, and names every entry that it fails on.
 import file_changes { SaveOptions }
 import file_details
+import file_trees { is_unfinished }
 import io
 import system { Disk, Fs, OpenFile }
 import unix { Metadata }
@@ -14,7 +15,9 @@ fn main() -> u8 {
   host = HostSecret(io.read("host.key"))
   store = io.Folder.open_to_edit("snapshots")
   var exit_code: u8 = 0
-  for name in store.list_names() {
+
+  // Replacing a snapshot removes any draft of it that a killed run left, so drafts come last.
+  for name in store.list_names().sorted_by(name => is_unfinished(name)) {
     roll_back_file(store, name, host) catch e {
       reason = if e is io.Error(failure) { "{failure.reason}" } else { "{e}" }
       Console.print("{name} wasn't rolled back: {reason}")
@@ -31,6 +34,7 @@ fn roll_back_file(store: io.Folder, name: Str, host: HostSecret) {
   claim never uses Fs.read except [io.Folder.read]
   claim before io.Folder.read(_, _, max_bytes) { max_bytes <= snapshot_size }
 
+  if is_unfinished(name) and not store.exists(name) { return }
   was = file_details.metadata_in(store, name) else fail store.error(name, :missing)
   snapshot = store.read(name, snapshot_size)
   older = vcpusnap.roll_back(snapshot, host)
