@@ -221,6 +221,9 @@ test "no change is undone, but in the instant between the last check and the ren
     with scenarios {
   with_empty_store(() => {
     change = each(Change.all)
+
+    // The disk's clock ticks every 10 ms, which can hide a write.
+    scenarios.wait(1ms * each(0..10))
     var undone_at = List<Int>(), rename_at = 0
     for operation in 1..=most_operations {
       store.put_with_mode("vm.snap", upgraded_snapshot(1), 0o644)
