@@ -24,3 +24,6 @@
 - If several genuine sections are too new or malformed, the first one that's stored is reported.
 - `roll_back` reports anything that `load` refuses before any state that it would lose. If several sections would lose some, it names the first one that's stored.
 - A 257th MSR fails for being one too many, even if its index is also repeated or has a field of its own.
+- The rollback program names entries on standard output, in order of name, but with any that are named like a save's hidden draft last. It doesn't name a killed run's draft, which goes when its snapshot is replaced.
+- A snapshot counts as read-only if the user who runs that program may not write it, so root rolls it back whatever its mode. One that needs no change is never named for being read-only.
+- A snapshot's other hard links keep the bytes that it had. Those in the store are rolled back in their turn, as separate files.

@@ -126,7 +126,7 @@ The demo resumes an old snapshot and refuses an altered one:
 Saving or loading a vCPU takes about 3 µs on a recent Xeon, most of it in SipHash. With all 256 MSRs, a load takes about 20 µs, since it looks for repeats. A rollback takes about 5 µs. bench/main.stet measures that.
 
 ## Rolling back
-The previous release reads versions up to general 2, control 3, vector 3 and timer 2, so it refuses what `save` and `upgrade` write. Before your hosts go back to it, **stop them from saving,** and then roll their snapshots back with this release. This does that to each file in snapshots/, once you add `may edit snapshots` to your limits:
+The previous release reads versions up to general 2, control 3, vector 3 and timer 2, so it refuses what `save` and `upgrade` write. Before your hosts go back to it, **stop them from saving,** and then roll their snapshots back with this release. This program, which is also rollback/main.stet, does that to each file in snapshots/, once you add `may edit snapshots` to your limits:
 
 ```stet
 // Rolls back each snapshot in snapshots/, and names every entry that it fails on.
@@ -200,11 +200,13 @@ fn is_unchanged(store: io.Folder, name: Str, snapshot: [u8], was: Metadata) -> B
 }
 ```
 
-It doesn't look inside folders or follow links. It names each one once, with a reason, leaves it as it is and goes on. So it does for a pipe, a socket, a snapshot that's refused, and any file that it can't read or replace. A file of over 4,230 bytes, such as a guest's memory image, is named as too large without being read in.
+It doesn't look inside folders or follow links. It names each one once, with a reason, leaves it as it is and goes on. It does the same for a pipe, a socket, a snapshot that's refused, and any file that it can't read or replace. A file of over 4,230 bytes, such as a guest's memory image, is named as too large without being read in.
 
-It exits with 1 if it named any entry, even a stray one, and otherwise with 0. So only downgrade your hosts after a 0.
+It exits with 1 if it named any entry, even a stray one, and otherwise with 0. But if it can't use host.key, or list or sync the folder, it prints that error and exits with 1. So only downgrade your hosts after a 0. If it's interrupted, run it again.
 
-Every file keeps its owner, mode and modification time, so run it as root or as the snapshots' owner, since it names a file whose owner or group it can't keep. It never writes a file that needs no change. It replaces any other in one step, so none is left half written, and only after a last check that it hasn't changed since it was read. If it has, it's named and left. But that doesn't make it safe for hosts to go on saving:
+Every file keeps its owner, mode and modification time, so run it as root or as the snapshots' owner, since it names a file whose owner or group it can't keep.
+
+It never writes a file that needs no change. It replaces any other in one step, so none is left half written, and only after a last check that it hasn't changed since it was read. If it has, it's named and left. But that doesn't make it safe for hosts to go on saving:
 - **A save can still be lost, with no warning,** if it lands in the instant from that check to the replacement, or if a host has the file open and writes to it afterwards. The file then has the older state, with tags that match, and the guest would resume from that.
 - A snapshot that's saved after its turn, or under a new name, stays too new. It isn't named, so the exit code may be 0.
 
@@ -289,11 +291,15 @@ A tag is a 64-bit SipHash-2-4 of its section and of the header or tag before it,
 - A field counts as saved in the result exactly if it did before and the previous release has that field.
 - A snapshot that loads, and is no newer than those versions, rolls back to its very own bytes, whether or not it was upgraded first.
 
+**The rollback program**
+- A run that gets to its end exits with 1 if it named anything, and otherwise with 0. That it names the right entries is only tested.
+- It asks for at most 4,230 bytes each time that it reads the file that it's rolling back.
+
 **The secret**
 - It affects no byte that `save`, `upgrade` or `roll_back` writes but the four tags.
 - Besides those tags, all that `load`, `upgrade`, `roll_back`, `saved_fields` and `versions` tell of it is which of a snapshot's tags match. So a near miss gets the same refusal as any other wrong tag.
 
-The proofs stop at what a call returns or fails with. They say nothing of how long it takes, of copies of the key that stay in memory, or of how a program reads and replaces files, even in the examples above. And they take SipHash's strength on trust: that a tag doesn't give the key away, and that an altered section or a guessed tag gets through once in 2^64 tries.
+The package's proofs stop at what a call returns or fails with. They say nothing of how long it takes, or of copies of the key that stay in memory. No proof covers how a program replaces files, even the one above. And they take SipHash's strength on trust: that a tag doesn't give the key away, and that an altered section or a guessed tag gets through once in 2^64 tries.
 
 The compiler enforces four more rules:
 - A program has to give every field of a `Vcpu`, down to the parts of a segment or an x87 register, or take it from another value with `..`. The exception is a vector register, where a half that you leave out is saved as 0.
@@ -311,4 +317,5 @@ The compiler enforces four more rules:
 - That a near miss takes the same path through the code as any other wrong tag, so that a forger has no branch to time. test/wrong_tags_look_alike.sh counts the branches of a JavaScript build, for each wrong bit of a tag or the key. It's skipped without `nodejs`, and nothing checks the machine code.
 - That Stet's SipHash is the standard one, by its published vectors and by snapshots of each version that another implementation wrote.
 - That `WrongSecretSize` holds nothing, and how each failure is worded.
-- That the examples above run as shown.
+- The rest of what the rollback program does. rollback/main.tests runs it on a simulated disk, with drawn stores, a host that saves at each moment of the run, kills, power cuts and failing calls. Files that it may not read or write, and users other than root, are only tried there.
+- That the examples above run as shown. test/readme_example_runs.sh gives the rollback program a real store, with a folder, a link, a pipe and a 32 GB file.
