@@ -1,14 +1,7 @@
 // The bytes that `save` writes, which every later version has to go on reading.
 import vcpusnap { HostSecret, Vcpu, load, power_on, save, upgrade }
+import ./golden { saved_by_v1, saved_by_v2, saved_by_v3, saved_by_v4, upgraded_by_v4 }
 import ./plain { all_versions, key, parts, sample, tagged, with_defaults }
-
-// `sample()` in the format of each version. These were made outside Stet, with another SipHash.
-// They stand for snapshots that operators have kept, so never change one.
-const saved_by_v1: [u8] = embed "golden/v1.snap"
-const saved_by_v2: [u8] = embed "golden/v2.snap"
-const saved_by_v3: [u8] = embed "golden/v3.snap"
-const saved_by_v4: [u8] = embed "golden/v4.snap"
-const upgraded_by_v4: [u8] = embed "golden/v4_from_v1.snap"
 
 test "save agrees with the plain writer" (vcpu: Vcpu, any_key: [u8; 16]) {
   expect save(vcpu, HostSecret(any_key))[..] == tagged(vcpu.id, parts(vcpu), any_key)

@@ -1,11 +1,11 @@
 // What happens to snapshots that were damaged by accident or altered on purpose.
 import vcpusnap { HostSecret, Refusal, Section, Vcpu, load, save }
+import ./outcome { refusal }
 import ./plain { all_versions, key, newest, parts, sample, tagged, with_defaults }
 
-fn refusal(snapshot: [u8], secret_key: [u8; 16] = key) -> Refusal? {
+fn load_refusal(snapshot: [u8], secret_key: [u8; 16] = key) -> Refusal? {
   host = HostSecret(secret_key)
-  _ = load(snapshot, host) catch e { return e }
-  none
+  refusal(() => load(snapshot, host))
 }
 
 fn saved(vcpu: Vcpu) -> List<u8> { copy save(vcpu, HostSecret(key))[..] }
@@ -26,12 +26,12 @@ test "flipping any one bit of a section is blamed on that section" {
       snapshot[at] ^= u8(1) << bit
       runs_over = start + 16 + snapshot.load_le32(start + 4) > snapshot.size
       expected: Refusal = if runs_over { :truncated(section) } else { :bad_tag(section) }
-      expect refusal(snapshot) == expected
+      expect load_refusal(snapshot) == expected
       snapshot[at] ^= u8(1) << bit
     }
   }
 
-  expect refusal(snapshot) is none
+  expect load_refusal(snapshot) is none
 }
 
 test "flipping any one bit of the header is caught" {
@@ -39,11 +39,13 @@ test "flipping any one bit of the header is caught" {
   at = each(0..8)
   snapshot[at] ^= u8(1) << each(0..8)
   expected: Refusal = if at < 4 { :not_a_snapshot } else { :bad_tag(:general) }
-  expect refusal(snapshot) == expected
+  expect load_refusal(snapshot) == expected
 }
 
 test "another secret can't load a snapshot" (vcpu: Vcpu, other_key: [u8; 16]) {
-  if other_key != key { expect refusal(saved(vcpu), other_key) == :bad_tag(:general) }
+  if other_key != key {
+    expect load_refusal(saved(vcpu), other_key) == :bad_tag(:general)
+  }
 }
 
 test "every wrong tag gets the same refusal, under any secret" (any_key: [u8; 16], error: u64) {
@@ -52,7 +54,7 @@ test "every wrong tag gets the same refusal, under any secret" (any_key: [u8; 16
   var snapshot = tagged(3, parts(sample()), any_key)
   snapshot.store_le64(end - 8, snapshot.load_le64(end - 8) ^ error)
   expected: Refusal? = if error == 0 { none } else { :bad_tag(section) }
-  expect refusal(snapshot, any_key) == expected
+  expect load_refusal(snapshot, any_key) == expected
 }
 
 test "genuine sections of two snapshots can't be mixed" {
@@ -70,20 +72,20 @@ test "genuine sections of two snapshots can't be mixed" {
     if (choice >> i) & 1 == 1 { mixed[start..end].copy_from(saved(later)[start..end]) }
   }
 
-  expect refusal(mixed) is some(:bad_tag(_))
+  expect load_refusal(mixed) is some(:bad_tag(_))
 }
 
 test "a snapshot that's cut short anywhere is refused" {
   snapshot = saved(sample())
-  for size in 0..8 { expect refusal(snapshot[..size]) == :not_a_snapshot }
+  for size in 0..8 { expect load_refusal(snapshot[..size]) == :not_a_snapshot }
   for section in Section.all {
     (start, end) = extent(section)
-    for size in start..end { expect refusal(snapshot[..size]) == :truncated(section) }
+    for size in start..end { expect load_refusal(snapshot[..size]) == :truncated(section) }
   }
 }
 
 test "nothing may follow the last section" {
-  expect refusal(saved(sample()) + [0]) == :trailing_bytes
+  expect load_refusal(saved(sample()) + [0]) == :trailing_bytes
 }
 
 test "a newer host's section is refused by its version" {
@@ -93,7 +95,7 @@ test "a newer host's section is refused by its version" {
   version = each(part.version + 1, u16.max_value())
   part.version = version
   part.body.grow_by(each(0, 8), 0)
-  expect refusal(tagged(3, sections)) == :too_new(section, version)
+  expect load_refusal(tagged(3, sections)) == :too_new(section, version)
 }
 
 test "a genuine section that doesn't fit its schema is refused" {
@@ -108,13 +110,13 @@ test "a genuine section that doesn't fit its schema is refused" {
     else => part.body.push(0)
   }
 
-  expect refusal(tagged(3, sections)) == :malformed(section)
+  expect load_refusal(tagged(3, sections)) == :malformed(section)
 }
 
 test "a genuine section with an unknown run state is refused" {
   var sections = parts(sample())
   sections[0].body[296] = u8(each(3..256))
-  expect refusal(tagged(3, sections)) == :malformed(:general)
+  expect load_refusal(tagged(3, sections)) == :malformed(:general)
 }
 
 test "a genuine section whose origin isn't one of its versions is refused" {
@@ -122,7 +124,7 @@ test "a genuine section whose origin isn't one of its versions is refused" {
   var origins = newest
   origins[Int(section)] = each(0, newest[Int(section)] + 1, u16.max_value())
   vcpu = with_defaults(sample(), [1, 1, 1, 1])
-  expect refusal(tagged(3, parts(vcpu, origins: origins))) == :malformed(section)
+  expect load_refusal(tagged(3, parts(vcpu, origins: origins))) == :malformed(section)
 }
 
 test "a genuine section is refused if a field that its origin lacked isn't at its default" {
@@ -131,12 +133,12 @@ test "a genuine section is refused if a field that its origin lacked isn't at it
   var origins = newest
   origins[at] = u16(each(1..Int(newest[at])))
   var sections = parts(with_defaults(sample(), origins), origins: origins)
-  expect refusal(tagged(3, sections)) is none
+  expect load_refusal(tagged(3, sections)) is none
 
   // The body ends with the two bytes of its origin.
   for filled in parts(sample(), versions: origins)[at].body.size..sections[at].body.size - 2 {
     sections[at].body[filled] ^= 1
-    expect refusal(tagged(3, sections)) == :malformed(section)
+    expect load_refusal(tagged(3, sections)) == :malformed(section)
     sections[at].body[filled] ^= 1
   }
 }

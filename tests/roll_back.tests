@@ -2,11 +2,8 @@
 import u128
 import vcpusnap { Field, HostSecret, Msr, MsrList, Refusal, Section, Vcpu, Versions }
 import vcpusnap { WouldLoseState, load, power_on, roll_back, save, saved_fields, upgrade, versions }
+import ./golden { saved_by_v1, saved_by_v2, saved_by_v3 }
 import ./plain { all_versions, key, newest, parts, previous, sample, tagged, with_defaults }
-
-const saved_by_v1: [u8] = embed "golden/v1.snap"
-const saved_by_v2: [u8] = embed "golden/v2.snap"
-const saved_by_v3: [u8] = embed "golden/v3.snap"
 
 fn rolled_back(snapshot: [u8], secret_key: [u8; 16] = key) -> List<u8> {
   copy roll_back(snapshot, HostSecret(secret_key)).bytes()

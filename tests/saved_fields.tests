@@ -1,9 +1,8 @@
 // Telling the fields that were saved from those that an upgrade filled in.
-import vcpusnap { Field, HostSecret, Refusal, load, power_on, save, saved_fields, upgrade }
+import vcpusnap { Field, HostSecret, load, power_on, save, saved_fields, upgrade }
+import ./golden { saved_by_v1, saved_by_v3 }
+import ./outcome { refusal }
 import ./plain { all_versions, key, parts, sample, tagged }
-
-const saved_by_v1: [u8] = embed "golden/v1.snap"
-const saved_by_v3: [u8] = embed "golden/v3.snap"
 
 const new_fields: List<Field> = [
   :cs,
@@ -34,7 +33,7 @@ fn never_saved(snapshot: [u8]) -> Set<Field> {
 
 fn new_fields_and(others: [Field]) -> Set<Field> { Set.of(new_fields + others) }
 
-test "the last release's snapshot lacks just the new fields, and keeps its FS and GS bases" {
+test "the previous release's snapshot lacks just the new fields, and keeps its FS and GS bases" {
   expect never_saved(saved_by_v3) == Set.of(new_fields)
 
   vcpu = load(saved_by_v3, HostSecret(key))
@@ -88,11 +87,6 @@ test "a CPU that hasn't run is saved with every field" {
 test "upgrading any mix of versions keeps the answer" {
   snapshot = tagged(3, parts(sample(), each(all_versions())))
   expect never_saved(upgrade(snapshot, HostSecret(key))) == never_saved(snapshot)
-}
-
-fn refusal<T>(call: fn() -> T fails Refusal) -> Refusal? {
-  _ = call() catch e { return e }
-  none
 }
 
 test "flipping any one bit of an upgraded snapshot gets the refusal that loading gives" {

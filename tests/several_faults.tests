@@ -1,5 +1,6 @@
 // Which refusal is given when a snapshot has more than one fault.
 import vcpusnap { HostSecret, Refusal, Section, load, roll_back, saved_fields, upgrade, versions }
+import ./outcome { refusal }
 import ./plain { key, parts, sample, tagged }
 
 type Fault = sound | altered | wrong_kind | altered_wrong_kind | newer | wrong_size
@@ -50,11 +51,6 @@ fn version_faults(faults: Faults) -> List<Refusal> {
   }
 
   found
-}
-
-fn refusal<T>(call: fn() -> T fails Refusal) -> Refusal? {
-  _ = call() catch e { return e }
-  none
 }
 
 test "trailing bytes are reported before a section that's too new" {
