@@ -3,8 +3,8 @@ import system { FileTime }
 import time
 import server/scenarios { CommandResult, main_host, run_command, write_file }
 import ./store {
-  Kind, contents, halted_snapshot, label, metadata, names, old_snapshot, put, state,
-  upgraded_snapshot,
+  Kind, contents, contents_and_metadata, halted_snapshot, metadata, names, old_snapshot, put,
+  time_owner_and_mode, upgraded_snapshot,
 }
 
 fn with_empty_store(scene: fn()) {
@@ -36,14 +36,14 @@ test "an old snapshot stays the very same file, and a second run writes nothing"
     put("a.snap", upgraded_snapshot(1))
     put("o.snap", old_snapshot(2))
     put("z.snap", upgraded_snapshot(3))
-    untouched = state("o.snap")
+    untouched = contents_and_metadata("o.snap")
     expect run_command("") == CommandResult {}
     expect contents("a.snap") == old_snapshot(1) and contents("z.snap") == old_snapshot(3)
-    expect state("o.snap") == untouched
+    expect contents_and_metadata("o.snap") == untouched
 
-    after_first = names().map(name => state(name))
+    after_first = names().map(name => contents_and_metadata(name))
     expect run_command("") == CommandResult {}
-    expect names().map(name => state(name)) == after_first
+    expect names().map(name => contents_and_metadata(name)) == after_first
   })
 }
 
@@ -118,7 +118,7 @@ test "a folder, links, a text file and a pipe are each named, and the run goes o
     put("notes.txt", "Ask Ann before you touch these.")
     store.put_pipe("pipe")
     others = ["latest", "lost+found", "lost+found/inner.snap", "missing", "notes.txt", "pipe"]
-    before = others.map(name => state(name))
+    before = others.map(name => contents_and_metadata(name))
     expect_only_named([
       "latest wasn't rolled back: it's a symbolic link, which isn't followed",
       "lost+found wasn't rolled back: it's a folder",
@@ -127,16 +127,16 @@ test "a folder, links, a text file and a pipe are each named, and the run goes o
       "pipe wasn't rolled back: it's a pipe, a socket or a device that can't be used here",
     ])
 
-    expect others.map(name => state(name)) == before
+    expect others.map(name => contents_and_metadata(name)) == before
   })
 }
 
 test "a snapshot that can't be read, or can't be written, is named" with scenarios {
   with_empty_store(() => {
     store.put_with_mode("m.snap", upgraded_snapshot(), each(0o000, 0o200, 0o444))
-    before = state("m.snap")
+    before = contents_and_metadata("m.snap")
     expect_only_named(["m.snap wasn't rolled back: access is denied"])
-    expect state("m.snap") == before and contents("m.snap") == upgraded_snapshot()
+    expect contents_and_metadata("m.snap") == before and contents("m.snap") == upgraded_snapshot()
   })
 }
 
@@ -144,10 +144,10 @@ test "a colleague's snapshot is named, since its replacement couldn't be theirs"
   with_empty_store(() => {
     put("m.snap", upgraded_snapshot())
     store.set_access("m.snap", 1000, 0, 0o664)
-    before = state("m.snap")
+    before = contents_and_metadata("m.snap")
     main_host().edit_disk(disk => { disk.user = 1001 })
     outcome = run_command("")
-    expect metadata("m.snap").user == 1000 and state("m.snap") == before
+    expect metadata("m.snap").user == 1000 and contents_and_metadata("m.snap") == before
     expect outcome.stdout == "m.snap wasn't rolled back: access is denied\n"
     expect outcome.exit_code == 1
   })
@@ -261,18 +261,18 @@ test "each entry ends up old, or is named once and left as it was, and only then
       store.set_modified(name, FileTime.from_seconds(drawn[i].seconds, drawn[i].nanos))
     }
 
-    labels = entries.map(name => label(name))
-    before = entries.map(name => state(name))
+    to_keep = entries.map(name => time_owner_and_mode(name))
+    before = entries.map(name => contents_and_metadata(name))
 
     outcome = run_command("")
     var named = List<Text>()
     for i, name in entries {
       fate = drawn[i].kind.fate
       if fate is :named { named.push(name) } else { expect contents(name) == old_snapshot(u64(i)) }
-      if fate is not :rolled_back { expect state(name) == before[i] }
+      if fate is not :rolled_back { expect contents_and_metadata(name) == before[i] }
     }
 
-    expect names() == entries and entries.map(name => label(name)) == labels
+    expect names() == entries and entries.map(name => time_owner_and_mode(name)) == to_keep
     expect names_in(outcome) == named
     expect outcome.exit_code == if named.is_empty() { 0 } else { 1 }
   })
@@ -283,7 +283,7 @@ test "whichever call to the disk fails, a run that began names all that's still 
   with_empty_store(() => {
     entries = ["a.snap", "m.snap", "z.snap"]
     for name in entries { put(name, upgraded_snapshot()) }
-    before = entries.map(name => state(name))
+    before = entries.map(name => contents_and_metadata(name))
 
     calls_that_work = each(0..=150)
     main_host().edit_disk(disk => { disk.failing_calls = [calls_that_work] })
@@ -293,7 +293,7 @@ test "whichever call to the disk fails, a run that began names all that's still 
 
     too_new = entries.filter(name => contents(name) != old_snapshot())
     for i, name in entries {
-      if too_new.has(name) { expect state(name) == before[i] }
+      if too_new.has(name) { expect contents_and_metadata(name) == before[i] }
     }
 
     if too_new.size == entries.size {
@@ -334,10 +334,10 @@ test "a kill, a power cut or a bad disk leaves each file whole, with its time, o
     }
 
     main_host().run_function(() => io.sync_tree("snapshots"))
-    labels = entries.map(name => label(name))
+    to_keep = entries.map(name => time_owner_and_mode(name))
 
     _ = simulate(() => run_command(""))
-    expect entries.map(name => label(name)) == labels
+    expect entries.map(name => time_owner_and_mode(name)) == to_keep
     for name in entries {
       expect contents(name) == upgraded_snapshot() or contents(name) == old_snapshot()
     }
@@ -345,7 +345,7 @@ test "a kill, a power cut or a bad disk leaves each file whole, with its time, o
     // Another run finishes the job, for good, and leaves no trace of the first.
     expect run_command("") == CommandResult {} and names() == entries
     scenarios.power_loss()
-    expect entries.map(name => label(name)) == labels
+    expect entries.map(name => time_owner_and_mode(name)) == to_keep
     for name in entries { expect contents(name) == old_snapshot() }
   })
 }

@@ -76,17 +76,25 @@ pub fn put_kind(name: Str, kind: Kind, tsc: u64 = 1) {
 
 // Differs once an entry has been written, replaced or given other metadata. Reading it doesn't
 // count.
-pub fn state(name: Str) -> (List<u8>?, unix.Metadata) {
+pub fn contents_and_metadata(name: Str) -> (List<u8>?, unix.Metadata) {
   (contents(name), unix.Metadata { ..metadata(name), accessed: FileTime.from_seconds(0) })
 }
 
 // What even a file that's rolled back has to keep.
-pub fn label(name: Str) -> (FileTime, Int, Int, Int) {
+pub fn time_owner_and_mode(name: Str) -> (FileTime, Int, Int, Int) {
   now = metadata(name)
   (now.modified, now.user, now.group, now.mode)
 }
 
 pub fn contents(name: Str) -> List<u8>? { read_file_bytes("snapshots/{name}") }
+
+pub fn metadata(name: Str) -> unix.Metadata {
+  found = main_host().run_function(() => {
+    file_details.metadata_in(io.Folder.open_to_read("snapshots"), name)
+  })
+
+  found else panic("the store has no such entry")
+}
 
 pub fn names() -> List<Text> { main_host().run_function(() => io.list_names("snapshots")) }
 
@@ -131,12 +139,4 @@ pub fn set_modified(name: Str, modified: FileTime) {
   main_host().run_function(() => {
     file_details.set_metadata(io.Folder.open_to_edit("snapshots"), name, modified: modified)
   })
-}
-
-pub fn metadata(name: Str) -> unix.Metadata {
-  found = main_host().run_function(() => {
-    file_details.metadata_in(io.Folder.open_to_read("snapshots"), name)
-  })
-
-  found else panic("the store has no such entry")
 }

@@ -10,16 +10,20 @@ pub const key: [u8; 16] = [0, 1, 2, 3, 4, 5, 6, 7, 8, 9, 10, 11, 12, 13, 14, 15]
 pub data Part { code: u16, version: u16, body: List<u8> }
 
 // A version for each section, in the order that they're stored.
-pub type Versions = [u16; 4]
+pub type VersionArray = [u16; 4]
 
-pub const newest: Versions = [3, 4, 4, 3]
+pub const newest: VersionArray = [3, 4, 4, 3]
 
 // The newest that the previous release reads.
-pub const previous: Versions = [2, 3, 3, 2]
+pub const previous: VersionArray = [2, 3, 3, 2]
 
 // Returns the sections of a vCPU, before they're framed and tagged. `origins` are the versions that
 // they were first saved at, which only the newest versions store.
-pub fn parts(vcpu: Vcpu, versions: Versions = newest, origins: Versions = newest) -> List<Part> {
+pub fn parts(
+  vcpu: Vcpu,
+  versions: VersionArray = newest,
+  origins: VersionArray = newest,
+) -> List<Part> {
   added = additions(vcpu, origins)
   List.filled_by(4, i => {
     body = added[i][..Int(versions[i])].flatten()
@@ -28,7 +32,7 @@ pub fn parts(vcpu: Vcpu, versions: Versions = newest, origins: Versions = newest
 }
 
 // For each section, returns the bytes that each of its versions added.
-fn additions(vcpu: Vcpu, origins: Versions) -> List<List<List<u8>>> {
+fn additions(vcpu: Vcpu, origins: VersionArray) -> List<List<List<u8>>> {
   Vcpu { general, control, vector, timer, .. } = vcpu
   [
     [
@@ -100,7 +104,7 @@ fn x87_bytes(x87: X87) -> List<u8> {
 }
 
 // Returns what should be loaded if `vcpu` was saved at those versions.
-pub fn with_defaults(vcpu: Vcpu, versions: Versions) -> Vcpu {
+pub fn with_defaults(vcpu: Vcpu, versions: VersionArray) -> Vcpu {
   var out = vcpu
   if versions[0] < 2 { (out.general.fs_base, out.general.gs_base) = (0, 0) }
   if versions[0] < 2 { out.general.kernel_gs_base = 0 }
@@ -141,8 +145,8 @@ pub fn with_defaults(vcpu: Vcpu, versions: Versions) -> Vcpu {
 }
 
 // Returns every combination of the sections' versions.
-pub fn all_versions() -> List<Versions> {
-  var all = List<Versions>()
+pub fn all_versions() -> List<VersionArray> {
+  var all = List<VersionArray>()
   for general in 1..=newest[0] {
     for control in 1..=newest[1] {
       for vector in 1..=newest[2] {
