@@ -1,5 +1,5 @@
 // The bytes that `save` writes, which every later version has to go on reading.
-import vcpusnap { HostSecret, Vcpu, load, power_on, save, upgrade }
+import vcpusnap { HostSecret, Vcpu, load, save, upgrade }
 import ./golden { saved_by_v1, saved_by_v2, saved_by_v3, saved_by_v4, upgraded_by_v4 }
 import ./plain { all_versions, key, parts, sample, tagged, with_defaults }
 
@@ -17,22 +17,6 @@ test "snapshots from past versions still load" {
   expect load(saved_by_v1, HostSecret(key)) == with_defaults(sample(), [1, 1, 1, 1])
   expect load(saved_by_v2, HostSecret(key)) == with_defaults(sample(), [2, 2, 2, 2])
   expect load(saved_by_v3, HostSecret(key)) == with_defaults(sample(), [2, 3, 3, 2])
-}
-
-test "a version 1 snapshot keeps its frequency, and gets the fields that it lacked from power_on" {
-  Vcpu { general, control, vector, timer, .. } = load(saved_by_v1, HostSecret(key))
-  fresh = power_on(0, 1)
-  expect general.fs_base == fresh.general.fs_base
-  expect general.gs_base == fresh.general.gs_base
-  expect general.kernel_gs_base == fresh.general.kernel_gs_base
-  expect control.pat == fresh.control.pat
-  expect control.xcr0 == fresh.control.xcr0
-  expect control.pkru == fresh.control.pkru
-  expect vector.mxcsr == fresh.vector.mxcsr
-  expect vector.ymm_high == fresh.vector.ymm_high
-  expect timer.tsc_deadline == fresh.timer.tsc_deadline
-  expect timer.tsc_aux == fresh.timer.tsc_aux
-  expect timer.tsc_khz == 2_400_000
 }
 
 test "a current snapshot that's loaded and saved again is the same bytes" {

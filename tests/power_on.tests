@@ -3,7 +3,7 @@ import u128
 import vcpusnap { Control, General, HostSecret, MsrList, Timer, Vcpu, Vector }
 import vcpusnap { load, power_on, save }
 import vcpusnap { DescriptorTable, Segment, SegmentWithoutBase, X87, X87Register }
-import ./plain { key }
+import ./plain { key, with_defaults }
 
 fn documented(id: u32, tsc_khz: u32) -> Vcpu {
   Vcpu {
@@ -68,6 +68,10 @@ expect power_on(4_294_967_295, 0) == documented(4_294_967_295, 0)
 
 test "only the id and the frequency vary" (id: u32, tsc_khz: u32) {
   expect power_on(id, tsc_khz) == documented(id, tsc_khz)
+}
+
+test "it has the default of every field that version 1 lacked" {
+  expect with_defaults(power_on(0, 1), [1, 1, 1, 1]) == power_on(0, 1)
 }
 
 test "a CPU that hasn't run is saved and loaded like any other" {
