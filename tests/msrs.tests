@@ -1,6 +1,7 @@
 // Which lists of MSRs a caller can make, and a snapshot can hold.
 import json { Json }
 import vcpusnap { HostSecret, Msr, MsrFault, MsrList, Vcpu, load, save, saved_fields, upgrade }
+import ./layout { msrs_at, msrs_end }
 import ./plain { key, msr_bytes, parts, sample, tagged }
 
 const with_own_fields: List<u32> = [
@@ -72,7 +73,7 @@ test message {
 fn holding(list: [u8]) -> List<u8> {
   var sections = parts(sample())
   body = sections[1].body
-  sections[1].body = concat([body[..136], list, body[3210..]])
+  sections[1].body = concat([body[..msrs_at], list, body[msrs_end..]])
   tagged(3, sections)
 }
 

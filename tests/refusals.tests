@@ -1,5 +1,6 @@
 // What happens to snapshots that were damaged by accident or altered on purpose.
 import vcpusnap { HostSecret, Refusal, Section, Vcpu, load, save }
+import ./layout { extent, run_state_at }
 import ./outcome { refusal }
 import ./plain { all_versions, key, newest, parts, sample, tagged, with_defaults }
 
@@ -9,13 +10,6 @@ fn load_refusal(snapshot: [u8], secret_key: [u8; 16] = key) -> Refusal? {
 }
 
 fn saved(vcpu: Vcpu) -> List<u8> { copy save(vcpu, HostSecret(key))[..] }
-
-// Returns where a section begins and ends in a snapshot of the current version.
-fn extent(section: Section) -> (Int, Int) {
-  sizes = parts(sample()).map(part => part.body.size + 16)
-  start = 8 + sizes[..Int(section)].sum()
-  (start, start + sizes[Int(section)])
-}
 
 test "flipping any one bit of a section is blamed on that section" {
   section = each(Section.all)
@@ -115,7 +109,7 @@ test "a genuine section that doesn't fit its schema is refused" {
 
 test "a genuine section with an unknown run state is refused" {
   var sections = parts(sample())
-  sections[0].body[296] = u8(each(3..256))
+  sections[0].body[run_state_at] = u8(each(3..256))
   expect load_refusal(tagged(3, sections)) == :malformed(:general)
 }
 

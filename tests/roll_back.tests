@@ -3,6 +3,7 @@ import u128
 import vcpusnap { Field, HostSecret, Msr, MsrList, Refusal, Section, Vcpu, Versions }
 import vcpusnap { WouldLoseState, load, power_on, roll_back, save, saved_fields, upgrade, versions }
 import ./golden { saved_by_v1, saved_by_v2, saved_by_v3 }
+import ./layout { body_start, msrs_at, run_state_at, x87_control_word_at }
 import ./plain { all_versions, key, newest, parts, previous, sample, tagged, with_defaults }
 
 fn rolled_back(snapshot: [u8], secret_key: [u8; 16] = key) -> List<u8> {
@@ -98,12 +99,13 @@ test "no bit of the new state is ever dropped" {
   at = Int(section)
   var sections = parts(guest())
 
-  // The control section's list of MSRs starts at 136, and the other bodies end with their origins.
-  end = if section is :control { 136 } else { sections[at].body.size - 2 }
+  // The next test covers the list of MSRs. The other bodies end with the two bytes of their
+  // origins.
+  end = if section is :control { msrs_at } else { sections[at].body.size - 2 }
   bit = u8(1) << each(0..8)
   for added in parts(guest(), previous)[at].body.size..end {
     sections[at].body[added] ^= bit
-    if section is :general and added == 296 and bit > 2 {
+    if section is :general and added == run_state_at and bit > 2 {
       expect rolled_back(tagged(3, sections)) fails :malformed(:general)  // It's no run state.
     } else {
       expect rolled_back(tagged(3, sections)) fails WouldLoseState(lost) and lost.section == section
@@ -127,7 +129,7 @@ expect "{WouldLoseState { section: :vector }}"
 
 test "a flipped bit of the x87 control word is refused, though a rollback would leave it out" {
   var snapshot = upgraded(original())
-  control_word = 3551 + 8 + 596
+  control_word = body_start(:vector) + x87_control_word_at
   expect snapshot.load_le16(control_word) == 0x037f
   snapshot[control_word] ^= 1
   expect rolled_back(snapshot) fails :bad_tag(:vector)
@@ -164,6 +166,6 @@ test "a genuine section that's too new is refused" {
 
 test "a genuine section with a run state of 3 is refused" {
   var sections = parts(guest(), origins: each(previous, newest))
-  sections[0].body[296] = 3
+  sections[0].body[run_state_at] = 3
   expect rolled_back(tagged(3, sections)) fails :malformed(:general)
 }
