@@ -1,7 +1,10 @@
 import sim
 import system { FileTime }
 import time
-import server/scenarios { CommandResult, main_host, run_command, write_file }
+import vcpusnap { HostSecret }
+import server/scenarios { CommandResult, main_host, read_file_bytes, run_command, write_file }
+import ../tests/golden { saved_by_v3 }
+import ../tests/plain { key, parts, sample, tagged }
 import ./store {
   Kind, contents, contents_and_metadata, halted_snapshot, metadata, names, old_snapshot, put,
   time_owner_and_mode, upgraded_snapshot,
@@ -84,7 +87,56 @@ test "a stale snapshot doesn't come to look the newest" with scenarios {
   })
 }
 
+test "hard links in the store are rolled back apart, and one outside it isn't" with scenarios {
+  with_empty_store(() => {
+    upgraded = copy vcpusnap.upgrade(saved_by_v3, HostSecret(key))[..]
+    write_file("outside.snap", upgraded)
+    for name in ["a.snap", "b.snap"] { store.put_hard_link(name, "outside.snap") }
+    expect metadata("a.snap").links == 3
+
+    expect run_command("") == CommandResult {}
+    expect contents("a.snap") == copy saved_by_v3 and contents("b.snap") == copy saved_by_v3
+    expect not metadata("a.snap").is_same_file(metadata("b.snap"))
+    expect read_file_bytes("outside.snap") == upgraded
+  })
+}
+
+test "a key with a newline after it stops the run before it starts" with scenarios {
+  with_empty_store(() => {
+    write_file("host.key", concat([key, "\n"]))
+    put("a.snap", upgraded_snapshot())
+    before = contents_and_metadata("a.snap")
+    stderr = "error: a host secret has to be exactly 16 bytes\n"
+    expect run_command("") == CommandResult { exit_code: 1, stderr }
+    expect contents_and_metadata("a.snap") == before
+  })
+}
+
 // ## Entries that are named
+
+test "an empty, long, too new or short snapshot is named with its own reason" with scenarios {
+  with_empty_store(() => {
+    var newer = parts(sample())
+    newer[1].version = 5
+    upgraded = upgraded_snapshot()
+    put("e.snap", "")
+    put("l.snap", upgraded + [0])
+    put("n.snap", tagged(3, newer))
+    put("s.snap", upgraded[..upgraded.size - 1])
+    before = names().map(name => contents_and_metadata(name))
+
+    outcome = run_command("")
+    expect outcome.exit_code == 1 and outcome.stderr == ""
+    expect outcome.stdout.lines() == [
+      "e.snap wasn't rolled back: this isn't a vCPU snapshot",
+      "l.snap wasn't rolled back: it's too large",
+      "n.snap wasn't rolled back: the control section's version, 5, is too new",
+      "s.snap wasn't rolled back: the snapshot ends inside its timer section",
+    ]
+
+    expect names().map(name => contents_and_metadata(name)) == before
+  })
+}
 
 test "under another secret, every snapshot is named and the run fails" with scenarios {
   with_empty_store(() => {

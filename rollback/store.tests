@@ -123,6 +123,11 @@ pub fn put_link(name: Str, target: Str) {
   })
 }
 
+// Gives a file that's outside the store a name inside it too.
+pub fn put_hard_link(name: Str, outside: Path) {
+  main_host().run_function(() => file_details.make_hard_link(outside, "snapshots/{name}"))
+}
+
 pub fn put_pipe(name: Str) {
   main_host().run_function(() => file_details.make_pipe("snapshots/{name}", 0o644))
 }

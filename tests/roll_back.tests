@@ -1,8 +1,9 @@
 // Rewriting a snapshot for the previous release.
 import u128
-import vcpusnap { Field, HostSecret, Msr, MsrList, Refusal, Section, Vcpu, Versions }
+import vcpusnap { Control, Field, General, HostSecret, Msr, MsrList }
+import vcpusnap { Refusal, Section, Vcpu, Versions }
 import vcpusnap { WouldLoseState, load, power_on, roll_back, save, saved_fields, upgrade, versions }
-import ./golden { saved_by_v1, saved_by_v2, saved_by_v3 }
+import ./golden { saved_by_v1, saved_by_v2, saved_by_v3, saved_by_v4 }
 import ./layout { body_start, msrs_at, run_state_at, x87_control_word_at }
 import ./plain { all_versions, key, newest, parts, previous, sample, tagged, with_defaults }
 
@@ -69,6 +70,16 @@ test "any mix of versions goes back to its origins, or the newest that the previ
   }
 }
 
+test "each section goes back by its own version and origin" {
+  host = HostSecret(key)
+  fresh = power_on(3, 2_400_000)
+  snapshot = tagged(3, parts(fresh, [3, 1, 4, 3], origins: [3, 1, 2, 1]))
+  older = rolled_back(snapshot)
+  expect (snapshot.size, older.size) == (1066, 560)
+  expect versions(older, host) == Versions { general: 2, control: 1, vector: 2, timer: 1 }
+  expect load(older, host) == fresh
+}
+
 test "a field that an upgrade filled in never comes to count as saved" {
   host = HostSecret(key)
   snapshot = tagged(3, parts(with_defaults(sample(), previous), each(all_versions())))
@@ -92,6 +103,20 @@ test "a guest that has run isn't rolled back, and the first section at fault is 
   expect rolled_back(save(with_defaults(sample(), [2, 3, 4, 3]), host)) fails WouldLoseState {
     section: :vector,
   }
+}
+
+test "a guest that's refused rolls back once its new state is what power_on gives" {
+  host = HostSecret(key)
+  expect rolled_back(saved_by_v4) fails WouldLoseState { section: :general }
+
+  Vcpu { general, control, vector, .. } = power_on(3, 2_400_000)
+  General { cs, ds, es, fs, gs, ss, tr, ldtr, run_state, .. } = general
+  Control { gdtr, idtr, dr0, dr1, dr2, dr3, dr6, dr7, msrs, .. } = control
+  var vcpu = load(saved_by_v4, host)
+  vcpu.general = General { ..vcpu.general, cs, ds, es, fs, gs, ss, tr, ldtr, run_state }
+  vcpu.control = Control { ..vcpu.control, gdtr, idtr, dr0, dr1, dr2, dr3, dr6, dr7, msrs }
+  vcpu.vector.x87 = vector.x87
+  expect rolled_back(save(vcpu, host)) == saved_by_v3
 }
 
 test "no bit of the new state is ever dropped" {
@@ -120,6 +145,14 @@ test "no MSR is ever dropped, even one that's all zeros" {
   vcpu.control.msrs =
     MsrList(List.filled_by(each(1, 256), i => Msr { index: u32(i) << 16, value: 0 }))
   expect rolled_back(save(vcpu, HostSecret(key))) fails WouldLoseState { section: :control }
+}
+
+test "a full list of MSRs is kept by an upgrade, and stops a rollback" {
+  var vcpu = power_on(3, 2_400_000)
+  vcpu.control.msrs = MsrList(List.filled_by(256, i => Msr { index: 0x1000 + u32(i), value: 1 }))
+  snapshot = save(vcpu, HostSecret(key))
+  expect snapshot.size == 4230 and upgraded(snapshot) == snapshot[..]
+  expect rolled_back(snapshot) fails WouldLoseState { section: :control }
 }
 
 expect "{WouldLoseState { section: :vector }}"

@@ -1,5 +1,6 @@
 // Which refusal is given when a snapshot has more than one fault.
-import vcpusnap { HostSecret, Refusal, Section, load, roll_back, saved_fields, upgrade, versions }
+import vcpusnap { HostSecret, Refusal, Section, Versions }
+import vcpusnap { load, power_on, roll_back, saved_fields, upgrade, versions }
 import ./outcome { refusal }
 import ./plain { key, parts, sample, tagged }
 
@@ -56,6 +57,18 @@ fn version_faults(faults: Faults) -> List<Refusal> {
 test "trailing bytes are reported before a section that's too new" {
   snapshot = faulty([:newer, :sound, :sound, :sound], :extra_byte)
   expect load(snapshot, HostSecret(key)) fails :trailing_bytes
+}
+
+test "a version of 0 is reported before a later section that's too new" {
+  host = HostSecret(key)
+  var sections = parts(power_on(3, 2_400_000))
+  (sections[0].version, sections[3].version) = (0, 65_535)
+  snapshot = tagged(3, sections)
+  expect versions(snapshot, host) == Versions { general: 0, control: 4, vector: 4, timer: 65_535 }
+  expect load(snapshot, host) fails :malformed(:general)
+  expect upgrade(snapshot, host) fails :malformed(:general)
+  expect roll_back(snapshot, host) fails :malformed(:general)
+  expect saved_fields(snapshot, host) fails :malformed(:general)
 }
 
 test "every mix of faults is reported by the first in its framing or tags, or else its versions" {
