@@ -310,7 +310,7 @@ The compiler enforces four more rules:
 ## What's only tested
 - That the key stays inside the package. test/key_stays_inside.sh adds it to a new project, and checks that a caller can't open, print, compare or encode a `HostSecret`, or tag bytes of its own choosing. It also fails if the package offers any function that isn't on a reviewed list. The bytes that you made the secret from are still yours to protect.
 - That no field has a default for a caller to fall back on. test/every_field_is_required.sh leaves out each one in an importing project, and fails if the types have a field that it didn't try, or that `Field` lacks.
-- That the previous release's own code refuses what `save` and `upgrade` write as too new, loads what `roll_back` gives, and saves the same bytes. test/last_release_refuses_new_snapshots.sh and test/last_release_loads_rolled_back_snapshots.sh run that release, and are skipped without the git history.
+- That the previous release's own code refuses what `save` and `upgrade` write as too new, loads what `roll_back` gives, and saves the same bytes. test/previous_release_refuses_new_snapshots.sh and test/previous_release_loads_rolled_back_snapshots.sh run that release, and are skipped without the git history.
 - That an `MsrList` prints, and goes through a caller's JSON, as its entries.
 - That `power_on` gives `rip`, `rflags`, `cr0` and the other fields of version 1 the values above.
 - That altering a snapshot makes a tag fail, for every single flipped bit, for mixed sections and for other secrets. In general that rests on SipHash.

@@ -3,15 +3,7 @@
 # imports the package into a new project, in both of the ways that README.md gives. It starts in the
 # package's folder.
 set -eu
-
-package=$PWD
-project=$(mktemp -d)
-trap 'rm -rf "$project"' EXIT
-
-fail() {
-  echo "$1" >&2
-  exit 1
-}
+. test/lib/scratch.sh
 
 # Checks a caller that imports $type from $1, takes one apart into the fields $2, and builds another
 # from the fields $3.
@@ -59,12 +51,9 @@ requires() {
 }
 
 cd "$project"
-head -n 1 "$package/package.stet" > package.stet
-stet add "$package" local/vcpusnap > add.log 2>&1 || fail "$(cat add.log)"
-
-mkdir vcpusnap
+add_package
+make_package_folder
 (cd "$package" && cp -R vcpusnap.stet envelope.stet host_secret.stet sections "$project/vcpusnap")
-echo 'folder vcpusnap restricted' >> package.stet
 
 requires Vcpu id general control vector timer
 named=

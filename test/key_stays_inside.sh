@@ -3,15 +3,7 @@
 # choosing. Only the compiler can say that, so this adds the package to a new project, as a user
 # would. It starts in the package's folder.
 set -eu
-
-package=$PWD
-project=$(mktemp -d)
-trap 'rm -rf "$project"' EXIT
-
-fail() {
-  echo "$1" >&2
-  exit 1
-}
+. test/lib/scratch.sh
 
 # Compares a listing on standard input with the one that has been reviewed, in test/.
 is_reviewed() {
@@ -44,8 +36,7 @@ is_rejected() {
 stet doc host_secret.stet --quiet | is_reviewed host_secret.txt
 
 cd "$project"
-head -n 1 "$package/package.stet" > package.stet
-stet add "$package" local/vcpusnap > add.log 2>&1 || fail "$(cat add.log)"
+add_package
 
 # The proofs cover the calls in this list. A new one, under any name, could give the key away.
 stet doc local/vcpusnap --quiet | sed -n '/^| deps\//d; s/^| //p' | is_reviewed interface.txt

@@ -2,10 +2,7 @@
 # Follows README.md's steps in a new project, and runs its examples as shown. It starts in the
 # package's folder.
 set -eu
-
-package=$PWD
-project=$(mktemp -d)
-trap 'rm -rf "$project"' EXIT
+. test/lib/scratch.sh
 
 # Prints the example whose number is $1.
 example() {
@@ -14,8 +11,8 @@ example() {
 }
 
 cd "$project"
-{ head -n 1 "$package/package.stet"; printf 'limits\n  may read host.key\n'; } > package.stet
-stet add "$package" local/vcpusnap
+printf 'limits\n  may read host.key\n' >> package.stet
+add_package
 (umask 077; head -c 16 /dev/urandom > host.key)
 example 1 > main.stet
 

@@ -3,16 +3,11 @@
 # else a forger could time their guesses. It looks at a JavaScript build, where a u64 is two numbers
 # and `==` stops at the first that differs. It starts in the package's folder.
 set -eu
+. test/lib/scratch.sh
 
-if ! command -v nodejs > /dev/null; then
-  echo "It needs Node.js, as nodejs on the PATH." > "$SKIP_FILE"
-  exit 0
-fi
+command -v nodejs > /dev/null || skip "It needs Node.js, as nodejs on the PATH."
 
-built=$(mktemp -d)
-trap 'rm -rf "$built"' EXIT
-
-stet build test/timing/library.stet --lib js -o "$built/library"
+stet build test/timing/library.stet --lib js -o "$project/library"
 
 # The JIT stops counting a function's calls once it has inlined them.
-nodejs --jitless test/timing/paths.mjs "$built/library/index.js" tests/golden/v4.snap
+nodejs --jitless test/timing/paths.mjs "$project/library/index.js" tests/golden/v4.snap
