@@ -126,79 +126,13 @@ The demo resumes an old snapshot and refuses an altered one:
 Saving or loading a vCPU takes about 3 µs on a recent Xeon, most of it in SipHash. With all 256 MSRs, a load takes about 20 µs, since it looks for repeats. A rollback takes about 5 µs. bench/main.stet measures that.
 
 ## Rolling back
-The previous release reads versions up to general 2, control 3, vector 3 and timer 2, so it refuses what `save` and `upgrade` write. Before your hosts go back to it, **stop them from saving,** and then roll their snapshots back with this release. This program, which is also rollback/main.stet, does that to each file in snapshots/, once you add `may edit snapshots` to your limits:
+The previous release reads versions up to general 2, control 3, vector 3 and timer 2, so it refuses what `save` and `upgrade` write. Before your hosts go back to it, **stop them from saving,** and then roll their snapshots back with this release. The program in rollback/main.stet does that to a whole store. Build it in this package's folder:
 
-```stet
-// Rolls back each snapshot in snapshots/, and names every entry that it fails on.
-import file_changes { SaveOptions }
-import file_details
-import file_trees { is_unfinished }
-import io
-import system { Disk, Fs, OpenFile }
-import unix { Metadata }
-import local/vcpusnap { HostSecret, snapshot_size }
+    stet build rollback/main.stet -o tmp/roll_back
 
-fn main() -> u8 {
-  claim if succeeds {
-    result == if Console.print called { 1 } else { 0 }
-  }
+Then go to the folder that holds your host.key and your store, which has to be named snapshots/, and run it with no arguments:
 
-  host = HostSecret(io.read("host.key"))
-  store = io.Folder.open_to_edit("snapshots")
-  var exit_code: u8 = 0
-
-  // Replacing a snapshot removes any draft of it that a killed run left, so drafts come last.
-  for name in store.list_names().sorted_by(name => is_unfinished(name)) {
-    roll_back_file(store, name, host) catch e {
-      reason = if e is io.Error(failure) { "{failure.reason}" } else { "{e}" }
-      Console.print("{name} wasn't rolled back: {reason}")
-      exit_code = 1
-    }
-  }
-
-  store.sync()
-  exit_code
-}
-
-fn roll_back_file(store: io.Folder, name: Str, host: HostSecret) {
-  // A store may hold files that are larger than memory.
-  claim never uses Fs.read except [io.Folder.read]
-  claim before io.Folder.read(_, _, max_bytes) { max_bytes <= snapshot_size }
-
-  if is_unfinished(name) and not store.exists(name) { return }
-  was = file_details.metadata_in(store, name) else fail store.error(name, :missing)
-  snapshot = store.read(name, snapshot_size)
-  older = vcpusnap.roll_back(snapshot, host)
-  if older.bytes() == snapshot { return }
-
-  file_changes.with_uncommitted_file_in(store, name, SaveOptions {}, draft => {
-    write_draft(draft.file, older.bytes(), was)
-
-    // A save between this check and the commit is lost, so nothing slow may come between them.
-    if not is_unchanged(store, name, snapshot, was) { fail store.error(name, :changed) }
-    draft.commit_unsynced()
-  })
-}
-
-fn write_draft(file: OpenFile, bytes: [u8], was: Metadata) {
-  file.write_at(0, bytes)
-
-  // This fails if the file can't keep its owner, where a plain save would make it this user's.
-  Metadata { mode, modified, user, group, .. } = was
-  file_details.set_metadata(file, mode: mode, modified: modified, user: user, group: group)
-
-  // `file.sync()` would leave the time out.
-  if Disk.sync(file, whole: true) is :failed(reason) { fail reason }
-}
-
-// Metadata alone would miss a write within one tick of the disk's clock. The two fields that are
-// left out can change without one.
-fn is_unchanged(store: io.Folder, name: Str, snapshot: [u8], was: Metadata) -> Bool {
-  store.read(name, snapshot_size) == snapshot
-    and file_details.metadata_in(store, name) is some(now)
-    and Metadata { ..now, accessed: was.accessed, blocks: was.blocks } == was
-}
-```
+    PATH/TO/THIS/FOLDER/tmp/roll_back
 
 It doesn't look inside folders or follow links. It names each one once, with a reason, leaves it as it is and goes on. It does the same for a pipe, a socket, a snapshot that's refused, and any file that it can't read or replace. A file of over 4,230 bytes, such as a guest's memory image, is named as too large without being read in.
 
@@ -299,7 +233,7 @@ A tag is a 64-bit SipHash-2-4 of its section and of the header or tag before it,
 - It affects no byte that `save`, `upgrade` or `roll_back` writes but the four tags.
 - Besides those tags, all that `load`, `upgrade`, `roll_back`, `saved_fields` and `versions` tell of it is which of a snapshot's tags match. So a near miss gets the same refusal as any other wrong tag.
 
-The package's proofs stop at what a call returns or fails with. They say nothing of how long it takes, or of copies of the key that stay in memory. No proof covers how a program replaces files, even the one above. And they take SipHash's strength on trust: that a tag doesn't give the key away, and that an altered section or a guessed tag gets through once in 2^64 tries.
+The package's proofs stop at what a call returns or fails with. They say nothing of how long it takes, or of copies of the key that stay in memory. No proof covers how a program replaces files, even the rollback program. And they take SipHash's strength on trust: that a tag doesn't give the key away, and that an altered section or a guessed tag gets through once in 2^64 tries.
 
 The compiler enforces four more rules:
 - A program has to give every field of a `Vcpu`, down to the parts of a segment or an x87 register, or take it from another value with `..`. The exception is a vector register, where a half that you leave out is saved as 0.
@@ -318,4 +252,4 @@ The compiler enforces four more rules:
 - That Stet's SipHash is the standard one, by its published vectors and by snapshots of each version that another implementation wrote.
 - That `WrongSecretSize` holds nothing, and how each failure is worded.
 - The rest of what the rollback program does. rollback/main.tests runs it on a simulated disk, with drawn stores, a host that saves at each moment of the run, kills, power cuts and failing calls. Files that it may not read or write, and users other than root, are only tried there.
-- That the examples above run as shown. test/readme_example_runs.sh gives the rollback program a real store, with a folder, a link, a pipe and a 32 GB file.
+- That the example and the rollback program run as shown. test/readme_example_runs.sh runs the first, and test/rollback_on_a_real_store.sh gives the rollback program a real store, with a folder, a link, a pipe and a 32 GB file.
