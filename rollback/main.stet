@@ -16,9 +16,14 @@ fn main() -> u8 {
   store = io.Folder.open_to_edit("snapshots")
   var exit_code: u8 = 0
 
-  // Replacing a snapshot removes any draft of it that a killed run left, so drafts come last.
+  // A killed run may have left a hidden draft, which goes when its snapshot is replaced. So drafts
+  // come last, and one that has gone by its turn is skipped instead of being named as missing.
   for name in store.list_names().sorted_by(name => is_unfinished(name)) {
-    roll_back_file(store, name, host) catch e {
+    {
+      is_removed_draft = is_unfinished(name) and not store.exists(name)
+      if not is_removed_draft { roll_back_file(store, name, host) }
+    } catch e {
+      // An `io.Error` prints its path too, but this line already begins with the entry's name.
       reason = if e is io.Error(failure) { "{failure.reason}" } else { "{e}" }
       Console.print("{name} wasn't rolled back: {reason}")
       exit_code = 1
@@ -34,7 +39,6 @@ fn roll_back_file(store: io.Folder, name: Str, host: HostSecret) {
   claim never uses Fs.read except [io.Folder.read]
   claim before io.Folder.read(_, _, max_bytes) { max_bytes <= snapshot_size }
 
-  if is_unfinished(name) and not store.exists(name) { return }
   was = file_details.metadata_in(store, name) else fail store.error(name, :missing)
   snapshot = store.read(name, snapshot_size)
   older = vcpusnap.roll_back(snapshot, host)
@@ -60,8 +64,8 @@ fn write_draft(file: OpenFile, bytes: [u8], was: Metadata) {
   if Disk.sync(file, whole: true) is :failed(reason) { fail reason }
 }
 
-// Metadata alone would miss a write within one tick of the disk's clock. The two fields that are
-// left out can change without one.
+// This compares the bytes too, since metadata alone would miss a write within one tick of the
+// disk's clock. It ignores `accessed` and `blocks`, which can change when nobody has written.
 fn is_unchanged(store: io.Folder, name: Str, snapshot: [u8], was: Metadata) -> Bool {
   store.read(name, snapshot_size) == snapshot
     and file_details.metadata_in(store, name) is some(now)

@@ -1,5 +1,6 @@
 // The schema of the vector section. Fields are stored in the order that they're declared,
-// and then the section's origin, which is the version that it was first saved at.
+// and then the section's origin, which is the version that it was first saved at. The exception
+// is an `X87Register`, whose significand is stored first, as it is in the processor's own format.
 
 import u128 { U128 }
 import ../envelope { Refusal, Untagged, Verified }
