@@ -7,7 +7,7 @@ import ./sections/vector
 import ./vcpusnap { Control, Field, General, HostSecret, Section, Timer, Vcpu, Vector, Versions }
 import ./vcpusnap { current_versions, load, power_on, save, saved_fields, upgrade, versions }
 import ./vcpusnap { Refusal, WouldLoseState, roll_back }
-import ./vcpusnap { body, holds, is_upgraded_from, origins_of, version, write }
+import ./vcpusnap { body, holds, is_upgraded_from, origins_of, previous_versions, version, write }
 
 // A vCPU comes back exactly as it was saved.
 pub proof fn reads_back(vcpu: Vcpu, host: HostSecret) {
@@ -405,10 +405,10 @@ proof fn one_vector(bytes: [u8], saved_at: u16, one: Vector, two: Vector) {
 // A vCPU has only one body at each of the previous release's versions.
 proof fn same_bodies(one: [u8], two: [u8], vcpu: Vcpu) {
   require holds(one, vcpu), holds(two, vcpu)
-  require version(one, :general) == version(two, :general) <= 2
-  require version(one, :control) == version(two, :control) <= 3
-  require version(one, :vector) == version(two, :vector) <= 3
-  require version(one, :timer) == version(two, :timer) <= 2
+  require version(one, :general) == version(two, :general) <= previous_versions.general
+  require version(one, :control) == version(two, :control) <= previous_versions.control
+  require version(one, :vector) == version(two, :vector) <= previous_versions.vector
+  require version(one, :timer) == version(two, :timer) <= previous_versions.timer
 
   claim have_same_contents(one, two)
 
@@ -419,24 +419,27 @@ proof fn same_bodies(one: [u8], two: [u8], vcpu: Vcpu) {
 }
 
 proof fn one_general_body(one: [u8], two: [u8], saved_at: u16, state: General) {
-  require saved_at <= 2, general.holds(one, saved_at, state), general.holds(two, saved_at, state)
+  require saved_at <= previous_versions.general
+  require general.holds(one, saved_at, state), general.holds(two, saved_at, state)
 
   claim one == two
 }
 
 proof fn one_control_body(one: [u8], two: [u8], saved_at: u16, state: Control) {
-  require saved_at <= 3, control.holds(one, saved_at, state), control.holds(two, saved_at, state)
+  require saved_at <= previous_versions.control
+  require control.holds(one, saved_at, state), control.holds(two, saved_at, state)
 
   claim one == two
 }
 
 proof fn one_vector_body(one: [u8], two: [u8], saved_at: u16, state: Vector) {
-  require saved_at <= 3, vector.holds(one, saved_at, state), vector.holds(two, saved_at, state)
+  require saved_at <= previous_versions.vector
+  require vector.holds(one, saved_at, state), vector.holds(two, saved_at, state)
 
   claim one == two
 
   same_bank(one, two, 0, state.xmm)
-  if saved_at == 3 { same_bank(one, two, 260, state.ymm_high) }
+  if saved_at >= 3 { same_bank(one, two, 260, state.ymm_high) }
 }
 
 proof fn same_bank(one: [u8], two: [u8], at: Int, bank: vector.Bank) {
@@ -449,7 +452,8 @@ proof fn same_bank(one: [u8], two: [u8], at: Int, bank: vector.Bank) {
 }
 
 proof fn one_timer_body(one: [u8], two: [u8], saved_at: u16, state: Timer) {
-  require saved_at <= 2, timer.holds(one, saved_at, state), timer.holds(two, saved_at, state)
+  require saved_at <= previous_versions.timer
+  require timer.holds(one, saved_at, state), timer.holds(two, saved_at, state)
 
   claim one == two
 }

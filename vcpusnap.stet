@@ -90,7 +90,9 @@ const bodies_size = general.size + control.size + vector.size + timer.size
 // The size in bytes of every snapshot that `save` or `upgrade` writes.
 pub const snapshot_size = envelope.header_size + 4 * envelope.section_overhead + bodies_size
 
-const previous_bodies_size = general.v2_size + control.v3_size + vector.v3_size + timer.v2_size
+const previous_bodies_size =
+  general.previous_size + control.previous_size + vector.previous_size + timer.previous_size
+
 const previous_size = envelope.header_size + 4 * envelope.section_overhead + previous_bodies_size
 
 // A snapshot for the previous release. Its size depends on its sections' versions, so it's the
@@ -369,11 +371,20 @@ internal spec fn is_upgraded_from(first: Versions, vcpu: Vcpu) -> Bool {
     and timer.has_defaults_after(first.timer, vcpu.timer)
 }
 
+// The newest versions that the previous release reads. The claims have their own copy of each
+// section's `previous_version`, so that one slip can't change both them and the code.
+internal const previous_versions: Versions = Versions {
+  general: 2,
+  control: 3,
+  vector: 3,
+  timer: 2,
+}
+
 // The first section in which a field that the previous release lacks isn't at its default.
 spec fn first_with_new_state(vcpu: Vcpu) -> Section? {
-  if not general.has_defaults_after(2, vcpu.general) { return :general }
-  if not control.has_defaults_after(3, vcpu.control) { return :control }
-  if not vector.has_defaults_after(3, vcpu.vector) { return :vector }
+  if not general.has_defaults_after(previous_versions.general, vcpu.general) { return :general }
+  if not control.has_defaults_after(previous_versions.control, vcpu.control) { return :control }
+  if not vector.has_defaults_after(previous_versions.vector, vcpu.vector) { return :vector }
   none
 }
 
@@ -382,10 +393,10 @@ spec fn first_with_new_state(vcpu: Vcpu) -> Section? {
 spec fn is_cut_back(snapshot: [u8], older: [u8]) -> Bool {
   first = origins_of(snapshot)
   older.le32(4) == snapshot.le32(4)
-    and version(older, :general) == min(first.general, 2)
-    and version(older, :control) == min(first.control, 3)
-    and version(older, :vector) == min(first.vector, 3)
-    and version(older, :timer) == min(first.timer, 2)
+    and version(older, :general) == min(first.general, previous_versions.general)
+    and version(older, :control) == min(first.control, previous_versions.control)
+    and version(older, :vector) == min(first.vector, previous_versions.vector)
+    and version(older, :timer) == min(first.timer, previous_versions.timer)
     and body(snapshot, :general).starts_with(body(older, :general))
     and body(snapshot, :control).starts_with(body(older, :control))
     and body(snapshot, :vector).starts_with(body(older, :vector))

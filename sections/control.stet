@@ -8,7 +8,11 @@ pub const version = 4
 pub const size = 3212
 const v1_size = 48
 const v2_size = 56
-pub const v3_size = 68
+const v3_size = 68
+
+// The newest version that the previous release reads, and the size of its body.
+pub const previous_version = 3
+pub const previous_size = v3_size
 
 // Where the global or the interrupt descriptor table is.
 pub data DescriptorTable { base: u64, limit: u16 }
@@ -142,26 +146,31 @@ pub fn origin(saved: Verified) -> u16 {
 // Returns the section for the previous release, or none if that would lose some of its state.
 pub fn rolled_back(saved: Verified, state: Control) -> Untagged? {
   proved require holds(saved.body, saved.version, state)
-  claim (result is not none) == has_defaults_after(3, state)
+  claim (result is not none) == has_defaults_after(previous_version, state)
   claim if result is some(older) {
-    older.version == min(origin_of(saved.body, saved.version), 3)
+    older.version == min(origin_of(saved.body, saved.version), previous_version)
       and saved.body.starts_with(older.body)
       and holds(older.body, older.version, state)
   }
 
-  match origin(saved) {
-    1 => saved.cut_back(1, v1_size)
-    2 => saved.cut_back(2, v2_size)
-    _ if state == read_v3(saved.body).upgraded() => saved.cut_back(3, v3_size)
-    else => none
-  }
+  first = origin(saved)
+  target = min(first, previous_version)
+  if target < first and not could_come_from(target, saved.body, state) { return none }
+  saved.cut_back(target, size_at(target))
 }
 
-// Whether the origin is a version, and the state is what an upgrade from it gives.
-fn agrees_with_origin(body: [u8], state: Control) -> Bool {
+table size_at(saved_at: u16) -> Size {
+  1    => v1_size
+  2    => v2_size
+  3    => v3_size
+  else => size
+}
+
+// Whether `first` is a version, and the state is what an upgrade from it gives.
+fn could_come_from(first: u16, body: [u8], state: Control) -> Bool {
   require body.size >= size
 
-  match body.load_le16(3210) {
+  match first {
     1 => state == read_v1(body).upgraded().upgraded().upgraded()
     2 => state == read_v2(body).upgraded().upgraded()
     3 => state == read_v3(body).upgraded()
@@ -212,7 +221,7 @@ fn read_v4(body: [u8]) -> Control? {
     msrs: try load_msrs(body),
   }
 
-  if agrees_with_origin(body, state) { state } else { none }
+  if could_come_from(body.load_le16(3210), body, state) { state } else { none }
 }
 
 fn store_msrs(edit body: [u8], list: MsrList) {

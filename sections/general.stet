@@ -6,7 +6,11 @@ import ../envelope { Refusal, Untagged, Verified }
 pub const version = 3
 pub const size = 299
 const v1_size = 144
-pub const v2_size = 168
+const v2_size = 168
+
+// The newest version that the previous release reads, and the size of its body.
+pub const previous_version = 2
+pub const previous_size = v2_size
 
 // A segment register, with the descriptor that the processor has cached for it.
 pub data Segment { selector: u16, base: u64, limit: u32, attributes: u32 }
@@ -130,25 +134,30 @@ pub fn origin(saved: Verified) -> u16 {
 // Returns the section for the previous release, or none if that would lose some of its state.
 pub fn rolled_back(saved: Verified, state: General) -> Untagged? {
   proved require holds(saved.body, saved.version, state)
-  claim (result is not none) == has_defaults_after(2, state)
+  claim (result is not none) == has_defaults_after(previous_version, state)
   claim if result is some(older) {
-    older.version == min(origin_of(saved.body, saved.version), 2)
+    older.version == min(origin_of(saved.body, saved.version), previous_version)
       and saved.body.starts_with(older.body)
       and holds(older.body, older.version, state)
   }
 
-  match origin(saved) {
-    1 => saved.cut_back(1, v1_size)
-    _ if state == read_v2(saved.body).upgraded() => saved.cut_back(2, v2_size)
-    else => none
-  }
+  first = origin(saved)
+  target = min(first, previous_version)
+  if target < first and not could_come_from(target, saved.body, state) { return none }
+  saved.cut_back(target, size_at(target))
 }
 
-// Whether the origin is a version, and the state is what an upgrade from it gives.
-fn agrees_with_origin(body: [u8], state: General) -> Bool {
+table size_at(saved_at: u16) -> Size {
+  1    => v1_size
+  2    => v2_size
+  else => size
+}
+
+// Whether `first` is a version, and the state is what an upgrade from it gives.
+fn could_come_from(first: u16, body: [u8], state: General) -> Bool {
   require body.size >= size
 
-  match body.load_le16(297) {
+  match first {
     1 => state == read_v1(body).upgraded().upgraded()
     2 => state == read_v2(body).upgraded()
     3 => true
@@ -192,7 +201,7 @@ fn read_v3(body: [u8]) -> General? {
     run_state: try run_state_of(body[296]),
   }
 
-  if agrees_with_origin(body, state) { state } else { none }
+  if could_come_from(body.load_le16(297), body, state) { state } else { none }
 }
 
 table run_state_of(code: u8) -> RunState? {

@@ -6,7 +6,11 @@ import ../envelope { Refusal, Untagged, Verified }
 pub const version = 3
 pub const size = 26
 const v1_size = 12
-pub const v2_size = 24
+const v2_size = 24
+
+// The newest version that the previous release reads, and the size of its body.
+pub const previous_version = 2
+pub const previous_size = v2_size
 
 pub data Timer {
   tsc: u64,      // The time-stamp counter, as the guest sees it.
@@ -58,17 +62,24 @@ pub fn origin(saved: Verified) -> u16 {
 // Returns the section for the previous release, which has a place for every field.
 pub fn rolled_back(saved: Verified) -> Untagged {
   proved require fits(saved.body, saved.version)
-  claim result.version == min(origin_of(saved.body, saved.version), 2)
+  claim result.version == min(origin_of(saved.body, saved.version), previous_version)
   claim saved.body.starts_with(result.body) and fits(result.body, result.version)
 
-  if origin(saved) == 1 { saved.cut_back(1, v1_size) } else { saved.cut_back(2, v2_size) }
+  target = min(origin(saved), previous_version)
+  saved.cut_back(target, size_at(target))
 }
 
-// Whether the origin is a version, and the state is what an upgrade from it gives.
-fn agrees_with_origin(body: [u8], state: Timer) -> Bool {
+table size_at(saved_at: u16) -> Size {
+  1    => v1_size
+  2    => v2_size
+  else => size
+}
+
+// Whether `first` is a version, and the state is what an upgrade from it gives.
+fn could_come_from(first: u16, body: [u8], state: Timer) -> Bool {
   require body.size >= size
 
-  match body.load_le16(24) {
+  match first {
     1 => state == read_v1(body).upgraded()
     2 | 3 => true
     else => false
@@ -96,7 +107,7 @@ fn read_v3(body: [u8]) -> Timer? {
   require body.size >= size
 
   state = read_v2(body)
-  if agrees_with_origin(body, state) { state } else { none }
+  if could_come_from(body.load_le16(24), body, state) { state } else { none }
 }
 
 // Whether a host could have written the body at that version.
