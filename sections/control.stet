@@ -10,6 +10,15 @@ const v1_size = 48
 const v2_size = 56
 const v3_size = 68
 
+// The list of MSRs follows `dr7`. It's a 16-bit count, and then slots that each hold a 32-bit index
+// and a 64-bit value.
+const msr_count_at = 136
+const msr_slots_at = msr_count_at + 2
+const msr_slot_size = 4 + 8
+
+// The origin follows the last MSR slot. It stays there when a later version adds fields.
+const origin_at = 3210
+
 // The newest version that the previous release reads, and the size of its body.
 pub const previous_version = 3
 pub const previous_size = v3_size
@@ -119,7 +128,7 @@ pub fn encode(state: Control, origin: u16) -> [u8; size] {
   body.store_le64(120, state.dr6)
   body.store_le64(128, state.dr7)
   store_msrs(edit body, state.msrs)
-  body.store_le16(3210, origin)
+  body.store_le16(origin_at, origin)
   body
 }
 
@@ -140,7 +149,7 @@ pub fn decode(saved: Verified) -> Control fails Refusal {
 pub fn origin(saved: Verified) -> u16 {
   claim if fits(saved.body, saved.version) { result == origin_of(saved.body, saved.version) }
 
-  saved.body.le16(3210) else saved.version
+  saved.body.le16(origin_at) else saved.version
 }
 
 // Returns the section for the previous release, or none if that would lose some of its state.
@@ -221,23 +230,25 @@ fn read_v4(body: [u8]) -> Control? {
     msrs: try load_msrs(body),
   }
 
-  if could_come_from(body.load_le16(3210), body, state) { state } else { none }
+  if could_come_from(body.load_le16(origin_at), body, state) { state } else { none }
 }
 
 fn store_msrs(edit body: [u8], list: MsrList) {
   require body.size >= size
   claim has_msrs(body, list) and has_allowed_msrs(body)
-  claim body[..136] == (old body)[..136]
+  claim body[..msr_count_at] == (old body)[..msr_count_at]
 
   entries = list.entries()
-  body.store_le16(136, u16(entries.size))
+  body.store_le16(msr_count_at, u16(entries.size))
   for i in 0..msrs.capacity {
-    invariant body[..136] == (old body)[..136] and body.load_le16(136) == entries.size
+    invariant body[..msr_count_at] == (old body)[..msr_count_at]
+    invariant body.load_le16(msr_count_at) == entries.size
     invariant every done in 0..i { slot(body, done) == (entries.get(done) else msrs.unused) }
 
     msr = entries.get(i) else msrs.unused
-    body.store_le32(138 + 12 * i, msr.index)
-    body.store_le64(142 + 12 * i, msr.value)
+    at = msr_slots_at + msr_slot_size * i
+    body.store_le32(at, msr.index)
+    body.store_le64(at + 4, msr.value)
   }
 }
 
@@ -248,10 +259,11 @@ fn load_msrs(body: [u8]) -> MsrList? {
 
   var slots = [msrs.unused; msrs.capacity]
   for i in 0..msrs.capacity {
-    slots[i] = Msr { index: body.load_le32(138 + 12 * i), value: body.load_le64(142 + 12 * i) }
+    at = msr_slots_at + msr_slot_size * i
+    slots[i] = Msr { index: body.load_le32(at), value: body.load_le64(at + 4) }
   }
 
-  count = body.load_le16(136)
+  count = body.load_le16(msr_count_at)
   if count > msrs.capacity or slots[count..].any(slot => slot != msrs.unused) { return none }
   MsrList(slots[..count]) catch _ { none }
 }

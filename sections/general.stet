@@ -8,6 +8,9 @@ pub const size = 299
 const v1_size = 144
 const v2_size = 168
 
+// The origin follows the run state. It stays there when a later version adds fields.
+const origin_at = 297
+
 // The newest version that the previous release reads, and the size of its body.
 pub const previous_version = 2
 pub const previous_size = v2_size
@@ -106,7 +109,7 @@ pub fn encode(state: General, origin: u16) -> [u8; size] {
   store_segment(edit body, 260, state.tr)
   store_segment(edit body, 278, state.ldtr)
   body[296] = state.run_state.code
-  body.store_le16(297, origin)
+  body.store_le16(origin_at, origin)
 
   prove every i in 0..16 { state.registers[i] == body.load_le64(8 * i) }
   body
@@ -128,7 +131,7 @@ pub fn decode(saved: Verified) -> General fails Refusal {
 pub fn origin(saved: Verified) -> u16 {
   claim if fits(saved.body, saved.version) { result == origin_of(saved.body, saved.version) }
 
-  saved.body.le16(297) else saved.version
+  saved.body.le16(origin_at) else saved.version
 }
 
 // Returns the section for the previous release, or none if that would lose some of its state.
@@ -201,7 +204,7 @@ fn read_v3(body: [u8]) -> General? {
     run_state: try run_state_of(body[296]),
   }
 
-  if could_come_from(body.load_le16(297), body, state) { state } else { none }
+  if could_come_from(body.load_le16(origin_at), body, state) { state } else { none }
 }
 
 table run_state_of(code: u8) -> RunState? {

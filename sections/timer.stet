@@ -8,6 +8,9 @@ pub const size = 26
 const v1_size = 12
 const v2_size = 24
 
+// The origin follows `tsc_aux`. It stays there when a later version adds fields.
+const origin_at = 24
+
 // The newest version that the previous release reads, and the size of its body.
 pub const previous_version = 2
 pub const previous_size = v2_size
@@ -36,7 +39,7 @@ pub fn encode(state: Timer, origin: u16) -> [u8; size] {
   body.store_le32(8, state.tsc_khz)
   body.store_le64(12, state.tsc_deadline)
   body.store_le32(20, state.tsc_aux)
-  body.store_le16(24, origin)
+  body.store_le16(origin_at, origin)
   body
 }
 
@@ -56,7 +59,7 @@ pub fn decode(saved: Verified) -> Timer fails Refusal {
 pub fn origin(saved: Verified) -> u16 {
   claim if fits(saved.body, saved.version) { result == origin_of(saved.body, saved.version) }
 
-  saved.body.le16(24) else saved.version
+  saved.body.le16(origin_at) else saved.version
 }
 
 // Returns the section for the previous release, which has a place for every field.
@@ -107,7 +110,7 @@ fn read_v3(body: [u8]) -> Timer? {
   require body.size >= size
 
   state = read_v2(body)
-  if could_come_from(body.load_le16(24), body, state) { state } else { none }
+  if could_come_from(body.load_le16(origin_at), body, state) { state } else { none }
 }
 
 // Whether a host could have written the body at that version.

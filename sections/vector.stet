@@ -11,6 +11,9 @@ const v1_size = 256
 const v2_size = 260
 const v3_size = 516
 
+// The origin follows the x87 state. It stays there when a later version adds fields.
+const origin_at = 619
+
 // The newest version that the previous release reads, and the size of its body.
 pub const previous_version = 3
 pub const previous_size = v3_size
@@ -83,7 +86,7 @@ pub fn encode(state: Vector, origin: u16) -> [u8; size] {
   body.store_le32(256, state.mxcsr)
   store_bank(edit body, 260, state.ymm_high)
   store_x87(edit body, state.x87)
-  body.store_le16(619, origin)
+  body.store_le16(origin_at, origin)
   body
 }
 
@@ -104,7 +107,7 @@ pub fn decode(saved: Verified) -> Vector fails Refusal {
 pub fn origin(saved: Verified) -> u16 {
   claim if fits(saved.body, saved.version) { result == origin_of(saved.body, saved.version) }
 
-  saved.body.le16(619) else saved.version
+  saved.body.le16(origin_at) else saved.version
 }
 
 // Returns the section for the previous release, or none if that would lose some of its state.
@@ -166,7 +169,7 @@ fn read_v4(body: [u8]) -> Vector? {
   require body.size >= size
 
   state = Vector { ..read_v3(body).upgraded(), x87: load_x87(body) }
-  if could_come_from(body.load_le16(619), body, state) { state } else { none }
+  if could_come_from(body.load_le16(origin_at), body, state) { state } else { none }
 }
 
 fn store_bank(edit body: [u8], at: Size, bank: Bank) {
