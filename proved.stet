@@ -95,18 +95,6 @@ pub proof fn each_msr_has_one_value(snapshot: [u8], host: HostSecret) {
   }
 }
 
-// The secret affects nothing in a snapshot but its four tags.
-pub proof fn only_tags_depend_on_the_secret(vcpu: Vcpu, host: HostSecret, other: HostSecret) {
-  spec one = save(vcpu, host)
-  spec two = save(vcpu, other)
-
-  // These ranges are all that lies between the tags.
-  claim one[..315] == two[..315]
-  claim one[323..3543] == two[323..3543]
-  claim one[3551..4180] == two[3551..4180]
-  claim one[4188..4222] == two[4188..4222]
-}
-
 // ## Which fields were saved
 
 pub proof fn saved_fields_refuses_what_load_does(snapshot: [u8], host: HostSecret) {
@@ -344,7 +332,8 @@ pub proof fn roll_back_hides_the_secret(one: [u8], host: HostSecret, two: [u8], 
   }
 }
 
-// The laws above aren't empty. One vCPU that's saved under any two secrets makes two such worlds.
+// The secret affects nothing that `save` writes but the four tags. This also shows that the laws
+// above aren't empty, since one vCPU that's saved under any two secrets makes two such worlds.
 pub proof fn saves_are_alike(vcpu: Vcpu, host: HostSecret, other: HostSecret) {
   claim are_alike(save(vcpu, host)[..], host, save(vcpu, other)[..], other)
 
@@ -470,10 +459,7 @@ proof fn writes_differ_only_in_tags(
   spec two = write(vcpu, origins, other)
   claim differ_only_in_tags(one[..], two[..])
 
-  prove one[..315] == two[..315]
-  prove one[323..3543] == two[323..3543]
-  prove one[3551..4180] == two[3551..4180]
-  prove one[4188..4222] == two[4188..4222]
+  only_tags_are_left(one[..], host, two[..], other)
 }
 
 // The id, the sections and the secret settle every byte of a snapshot.

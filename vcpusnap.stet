@@ -135,6 +135,12 @@ pub fn save(vcpu: Vcpu, host: HostSecret) -> [u8; snapshot_size] {
   write(vcpu, current_versions, host)
 }
 
+// Where each section begins in a snapshot at the current versions.
+const general_at = envelope.header_size
+const control_at = general_at + envelope.section_overhead + general.size
+const vector_at = control_at + envelope.section_overhead + control.size
+const timer_at = vector_at + envelope.section_overhead + vector.size
+
 // Writes a snapshot at the current versions. Each section also stores its origin, which is the
 // version that it was first saved at, and so says which of its fields an upgrade filled in.
 internal fn write(vcpu: Vcpu, origins: Versions, host: HostSecret) -> [u8; snapshot_size] {
@@ -164,15 +170,15 @@ internal fn write(vcpu: Vcpu, origins: Versions, host: HostSecret) -> [u8; snaps
 
   // Each section is still as it was written, once the later ones have been.
   prove out.load_le32(4) == vcpu.id
-  prove start(out[..], :control) == 323
-  prove start(out[..], :vector) == 3551
-  prove start(out[..], :timer) == 4188
-  prove version_at(out[..], 8) == general.version
-  prove version_at(out[..], 323) == control.version
-  prove version_at(out[..], 3551) == vector.version
-  prove body_at(out[..], 8) == general_body[..]
-  prove body_at(out[..], 323) == control_body[..]
-  prove body_at(out[..], 3551) == vector_body[..]
+  prove start(out[..], :control) == control_at
+  prove start(out[..], :vector) == vector_at
+  prove start(out[..], :timer) == timer_at
+  prove version_at(out[..], general_at) == general.version
+  prove version_at(out[..], control_at) == control.version
+  prove version_at(out[..], vector_at) == vector.version
+  prove body_at(out[..], general_at) == general_body[..]
+  prove body_at(out[..], control_at) == control_body[..]
+  prove body_at(out[..], vector_at) == vector_body[..]
   out
 }
 
