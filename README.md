@@ -82,7 +82,7 @@ fn main() {
 
 That's a guest that has run, so it gives every field. If you leave one out, or a later version adds one, your program doesn't compile. But each vector register is std's `U128`, which takes a half that you leave out as 0, so give both `high` and `low`. An x87 register is its top 16 bits and its low 64. `fs` and `gs` have no base, since those are `fs_base` and `gs_base`. The run state is `:running`, `:halted` or `:waiting_for_startup`.
 
-Stet's errors don't name the fields of a package that `stet add` installed, so that error gives the line and the type, and `stet doc General` lists a type's fields. To have it name the missing field, copy vcpusnap.stet, envelope.stet, host_secret.stet and sections/ into a folder vcpusnap/ of your project instead. Then add `folder vcpusnap restricted` to your package.stet, which keeps the package's insides private, and write `import vcpusnap`.
+Stet's errors don't name the fields of a package that `stet add` installed, so that error gives the line and the type, and `stet doc General` lists a type's fields. To have it name the missing field, copy vcpusnap.stet, encoding.stet, specs.stet, envelope.stet, host_secret.stet and sections/ into a folder vcpusnap/ of your project instead. Then add `folder vcpusnap restricted` to your package.stet, which keeps the package's insides private, and write `import vcpusnap`.
 
 For a CPU that hasn't run, call `vcpusnap.power_on(0, 2_400_000)`. You can take the other fields from an existing value, as in `Control { ..vcpusnap.power_on(0, 1).control, cr3: 0x1000 }`. That also takes any field that's added later, so don't build a running guest's state from `power_on`.
 

@@ -53,7 +53,9 @@ requires() {
 cd "$project"
 add_package
 make_package_folder
-(cd "$package" && cp -R vcpusnap.stet envelope.stet host_secret.stet sections "$project/vcpusnap")
+for file in vcpusnap.stet encoding.stet specs.stet envelope.stet host_secret.stet sections; do
+  cp -R "$package/$file" vcpusnap
+done
 
 requires Vcpu id general control vector timer
 named=
