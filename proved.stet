@@ -217,7 +217,7 @@ pub proof fn roll_back_keeps_registers(snapshot: [u8], host: HostSecret) {
   }
 
   if roll_back(snapshot, host) returns older {
-    one_vcpu(older.bytes(), load(older.bytes(), host), load(snapshot, host))
+    snapshot_settles_vcpu(older.bytes(), load(older.bytes(), host), load(snapshot, host))
     upgrade_keeps_registers(older.bytes(), host)
   }
 }
@@ -240,7 +240,7 @@ pub proof fn roll_back_leaves_old_snapshots_alone(snapshot: [u8], host: HostSecr
 
   claim roll_back(snapshot, host).bytes() == snapshot
 
-  one_snapshot(roll_back(snapshot, host).bytes(), snapshot, host)
+  contents_settle_snapshot(roll_back(snapshot, host).bytes(), snapshot, host)
 }
 
 pub proof fn roll_back_undoes_an_upgrade(snapshot: [u8], host: HostSecret) {
@@ -250,8 +250,8 @@ pub proof fn roll_back_undoes_an_upgrade(snapshot: [u8], host: HostSecret) {
 
   upgrade_keeps_registers(snapshot, host)
   older = roll_back(upgrade(snapshot, host), host)
-  same_bodies(older.bytes(), snapshot, load(snapshot, host))
-  one_snapshot(older.bytes(), snapshot, host)
+  vcpu_settles_contents(older.bytes(), snapshot, load(snapshot, host))
+  contents_settle_snapshot(older.bytes(), snapshot, host)
 }
 
 // ## What a reader of snapshots can learn
@@ -265,7 +265,7 @@ pub proof fn load_hides_the_secret(one: [u8], host: HostSecret, two: [u8], other
   claim if load(one, host) returns vcpu { load(two, other) == vcpu }
   claim if load(one, host) fails refusal { load(two, other) fails refusal }
 
-  same_sections(one, two)
+  tags_overlap_nothing(one, two)
   prove envelope.first_fault(one, host) == envelope.first_fault(two, other)
   prove envelope.is_genuine(one, host) == envelope.is_genuine(two, other)
 }
@@ -276,7 +276,7 @@ pub proof fn versions_hides_the_secret(one: [u8], host: HostSecret, two: [u8], o
   claim if versions(one, host) returns found { versions(two, other) == found }
   claim if versions(one, host) fails refusal { versions(two, other) fails refusal }
 
-  same_sections(one, two)
+  tags_overlap_nothing(one, two)
 }
 
 pub proof fn saved_fields_hides_the_secret(
@@ -291,7 +291,7 @@ pub proof fn saved_fields_hides_the_secret(
   claim if saved_fields(one, host) fails refusal { saved_fields(two, other) fails refusal }
 
   load_hides_the_secret(one, host, two, other)
-  same_sections(one, two)
+  tags_overlap_nothing(one, two)
 }
 
 pub proof fn upgrade_hides_the_secret(one: [u8], host: HostSecret, two: [u8], other: HostSecret) {
@@ -304,7 +304,7 @@ pub proof fn upgrade_hides_the_secret(one: [u8], host: HostSecret, two: [u8], ot
   claim if upgrade(one, host) fails refusal { upgrade(two, other) fails refusal }
 
   load_hides_the_secret(one, host, two, other)
-  same_sections(one, two)
+  tags_overlap_nothing(one, two)
   if load(one, host) returns vcpu {
     writes_differ_only_in_tags(vcpu, origins_of(one), host, other)
   }
@@ -326,9 +326,9 @@ pub proof fn roll_back_hides_the_secret(one: [u8], host: HostSecret, two: [u8], 
   }
 
   load_hides_the_secret(one, host, two, other)
-  same_sections(one, two)
+  tags_overlap_nothing(one, two)
   if roll_back(one, host) returns older {
-    only_tags_are_left(older.bytes(), host, roll_back(two, other).bytes(), other)
+    contents_settle_all_but_tags(older.bytes(), host, roll_back(two, other).bytes(), other)
   }
 }
 
@@ -366,33 +366,38 @@ proof fn writes_read_back(vcpu: Vcpu, origins: Versions, host: HostSecret) {
   claim load(write(vcpu, origins, host), host) == vcpu
 
   snapshot = write(vcpu, origins, host)
-  one_vcpu(snapshot[..], load(snapshot, host), vcpu)
+  snapshot_settles_vcpu(snapshot[..], load(snapshot, host), vcpu)
 }
 
 // A snapshot holds only one vCPU.
-proof fn one_vcpu(snapshot: [u8], one: Vcpu, two: Vcpu) {
+proof fn snapshot_settles_vcpu(snapshot: [u8], one: Vcpu, two: Vcpu) {
   require holds(snapshot, one), holds(snapshot, two)
 
   claim one == two
 
-  one_control(body(snapshot, :control), version(snapshot, :control), one.control, two.control)
-  one_vector(body(snapshot, :vector), version(snapshot, :vector), one.vector, two.vector)
+  body_settles_control(
+    body(snapshot, :control),
+    version(snapshot, :control),
+    one.control,
+    two.control,
+  )
+  body_settles_vector(body(snapshot, :vector), version(snapshot, :vector), one.vector, two.vector)
 }
 
-proof fn one_control(bytes: [u8], saved_at: u16, one: Control, two: Control) {
+proof fn body_settles_control(bytes: [u8], saved_at: u16, one: Control, two: Control) {
   require control.holds(bytes, saved_at, one), control.holds(bytes, saved_at, two)
 
   claim one == two
 }
 
-proof fn one_vector(bytes: [u8], saved_at: u16, one: Vector, two: Vector) {
+proof fn body_settles_vector(bytes: [u8], saved_at: u16, one: Vector, two: Vector) {
   require vector.holds(bytes, saved_at, one), vector.holds(bytes, saved_at, two)
 
   claim one == two
 }
 
 // A vCPU has only one body at each of the previous release's versions.
-proof fn same_bodies(one: [u8], two: [u8], vcpu: Vcpu) {
+proof fn vcpu_settles_contents(one: [u8], two: [u8], vcpu: Vcpu) {
   require holds(one, vcpu), holds(two, vcpu)
   require version(one, :general) == version(two, :general) <= previous_versions.general
   require version(one, :control) == version(two, :control) <= previous_versions.control
@@ -401,37 +406,49 @@ proof fn same_bodies(one: [u8], two: [u8], vcpu: Vcpu) {
 
   claim have_same_contents(one, two)
 
-  one_general_body(body(one, :general), body(two, :general), version(one, :general), vcpu.general)
-  one_control_body(body(one, :control), body(two, :control), version(one, :control), vcpu.control)
-  one_vector_body(body(one, :vector), body(two, :vector), version(one, :vector), vcpu.vector)
-  one_timer_body(body(one, :timer), body(two, :timer), version(one, :timer), vcpu.timer)
+  general_settles_body(
+    body(one, :general),
+    body(two, :general),
+    version(one, :general),
+    vcpu.general,
+  )
+  control_settles_body(
+    body(one, :control),
+    body(two, :control),
+    version(one, :control),
+    vcpu.control,
+  )
+  vector_settles_body(body(one, :vector), body(two, :vector), version(one, :vector), vcpu.vector)
+  timer_settles_body(body(one, :timer), body(two, :timer), version(one, :timer), vcpu.timer)
 }
 
-proof fn one_general_body(one: [u8], two: [u8], saved_at: u16, state: General) {
+proof fn general_settles_body(one: [u8], two: [u8], saved_at: u16, state: General) {
   require saved_at <= previous_versions.general
   require general.holds(one, saved_at, state), general.holds(two, saved_at, state)
 
   claim one == two
 }
 
-proof fn one_control_body(one: [u8], two: [u8], saved_at: u16, state: Control) {
+proof fn control_settles_body(one: [u8], two: [u8], saved_at: u16, state: Control) {
   require saved_at <= previous_versions.control
   require control.holds(one, saved_at, state), control.holds(two, saved_at, state)
 
   claim one == two
 }
 
-proof fn one_vector_body(one: [u8], two: [u8], saved_at: u16, state: Vector) {
+proof fn vector_settles_body(one: [u8], two: [u8], saved_at: u16, state: Vector) {
   require saved_at <= previous_versions.vector
   require vector.holds(one, saved_at, state), vector.holds(two, saved_at, state)
 
   claim one == two
 
-  same_bank(one, two, 0, state.xmm)
-  if saved_at >= 3 { same_bank(one, two, 260, state.ymm_high) }
+  bank_settles_bytes(one, two, 0, state.xmm)
+
+  // Version 3 added `ymm_high`, after version 2's 260 bytes.
+  if saved_at >= 3 { bank_settles_bytes(one, two, 260, state.ymm_high) }
 }
 
-proof fn same_bank(one: [u8], two: [u8], at: Int, bank: vector.Bank) {
+proof fn bank_settles_bytes(one: [u8], two: [u8], at: Int, bank: vector.Bank) {
   require vector.has_bank(one, at, bank), vector.has_bank(two, at, bank)
 
   claim every k in at..at + 256 { one[k] == two[k] } by {
@@ -440,7 +457,7 @@ proof fn same_bank(one: [u8], two: [u8], at: Int, bank: vector.Bank) {
   }
 }
 
-proof fn one_timer_body(one: [u8], two: [u8], saved_at: u16, state: Timer) {
+proof fn timer_settles_body(one: [u8], two: [u8], saved_at: u16, state: Timer) {
   require saved_at <= previous_versions.timer
   require timer.holds(one, saved_at, state), timer.holds(two, saved_at, state)
 
@@ -459,23 +476,29 @@ proof fn writes_differ_only_in_tags(
   spec two = write(vcpu, origins, other)
   claim differ_only_in_tags(one[..], two[..])
 
-  only_tags_are_left(one[..], host, two[..], other)
+  contents_settle_all_but_tags(one[..], host, two[..], other)
 }
 
 // The id, the sections and the secret settle every byte of a snapshot.
-proof fn one_snapshot(one: [u8], two: [u8], host: HostSecret) {
+proof fn contents_settle_snapshot(one: [u8], two: [u8], host: HostSecret) {
   require envelope.is_genuine(one, host), envelope.is_genuine(two, host)
   require have_same_contents(one, two)
 
   claim one == two
 
-  one_section(one, two, start(one, :general), :general, host)
-  one_section(one, two, start(one, :control), :control, host)
-  one_section(one, two, start(one, :vector), :vector, host)
-  one_section(one, two, start(one, :timer), :timer, host)
+  contents_settle_tagged_section(one, two, start(one, :general), :general, host)
+  contents_settle_tagged_section(one, two, start(one, :control), :control, host)
+  contents_settle_tagged_section(one, two, start(one, :vector), :vector, host)
+  contents_settle_tagged_section(one, two, start(one, :timer), :timer, host)
 }
 
-proof fn one_section(one: [u8], two: [u8], at: Int, section: Section, host: HostSecret) {
+proof fn contents_settle_tagged_section(
+  one: [u8],
+  two: [u8],
+  at: Int,
+  section: Section,
+  host: HostSecret,
+) {
   require envelope.is_tagged(one, at, section, host), envelope.is_tagged(two, at, section, host)
   require version_at(one, at) == version_at(two, at), body_at(one, at) == body_at(two, at)
   require one[..at] == two[..at]
@@ -483,7 +506,7 @@ proof fn one_section(one: [u8], two: [u8], at: Int, section: Section, host: Host
   claim end(one, at) == end(two, at) and one[..end(one, at)] == two[..end(one, at)]
 }
 
-proof fn same_up_to_tag(one: [u8], two: [u8], at: Int) {
+proof fn contents_settle_section_up_to_tag(one: [u8], two: [u8], at: Int) {
   require 0 <= at, end(one, at) <= one.size, end(two, at) <= two.size
   require one.load_le16(at) == two.load_le16(at)
   require version_at(one, at) == version_at(two, at), body_at(one, at) == body_at(two, at)
@@ -492,42 +515,39 @@ proof fn same_up_to_tag(one: [u8], two: [u8], at: Int) {
 }
 
 // Under any two secrets, the id and the sections settle every byte but the tags.
-proof fn only_tags_are_left(one: [u8], host: HostSecret, two: [u8], other: HostSecret) {
+proof fn contents_settle_all_but_tags(one: [u8], host: HostSecret, two: [u8], other: HostSecret) {
   require envelope.is_genuine(one, host), envelope.is_genuine(two, other)
   require have_same_contents(one, two)
 
   claim differ_only_in_tags(one, two)
 
-  same_up_to_tag(one, two, start(one, :general))
-  same_up_to_tag(one, two, start(one, :control))
-  same_up_to_tag(one, two, start(one, :vector))
-  same_up_to_tag(one, two, start(one, :timer))  // The header and these are all but the tags.
+  contents_settle_section_up_to_tag(one, two, start(one, :general))
+  contents_settle_section_up_to_tag(one, two, start(one, :control))
+  contents_settle_section_up_to_tag(one, two, start(one, :vector))
+
+  // The header and these are all but the tags.
+  contents_settle_section_up_to_tag(one, two, start(one, :timer))
 }
 
+// Whether two snapshots have the same id, and the same version and body in each section.
 spec fn have_same_contents(one: [u8], two: [u8]) -> Bool {
-  one.le32(4) == two.le32(4)
-    and has_same_contents(one, two, :general)
-    and has_same_contents(one, two, :control)
-    and has_same_contents(one, two, :vector)
-    and has_same_contents(one, two, :timer)
-}
-
-spec fn has_same_contents(one: [u8], two: [u8], section: Section) -> Bool {
-  version(one, section) == version(two, section) and body(one, section) == body(two, section)
+  one.le32(4) == two.le32(4) and every section: Section {
+    version(one, section) == version(two, section) and body(one, section) == body(two, section)
+  }
 }
 
 // Tags don't overlap the header or any section's framing or body, so those are the same in both.
-proof fn same_sections(one: [u8], two: [u8]) {
+proof fn tags_overlap_nothing(one: [u8], two: [u8]) {
   require differ_only_in_tags(one, two)
 
   claim if one.size >= 8 { one[..8] == two[..8] }
-  claim is_same_section(one, two, start(one, :general))
-  claim is_same_section(one, two, start(one, :control))
-  claim is_same_section(one, two, start(one, :vector))
-  claim is_same_section(one, two, start(one, :timer))
+  claim agree_on_section_at(one, two, start(one, :general))
+  claim agree_on_section_at(one, two, start(one, :control))
+  claim agree_on_section_at(one, two, start(one, :vector))
+  claim agree_on_section_at(one, two, start(one, :timer))
 }
 
-spec fn is_same_section(one: [u8], two: [u8], at: Int) -> Bool {
+spec fn agree_on_section_at(one: [u8], two: [u8], at: Int) -> Bool {
   end(one, at) == end(two, at)
     and version_at(one, at) == version_at(two, at)
     and body_at(one, at) == body_at(two, at)
