@@ -1,91 +1,65 @@
 # vcpusnap
-A Stet package that saves an x86-64 virtual CPU's registers as a snapshot, for a later or newer host to resume. A snapshot has general, control, vector and timer sections. Each has its own schema version, and a tag that's computed under a host secret. An altered section is refused, and an old one is upgraded a version at a time. A snapshot can also be rolled back for the previous release, if that loses nothing.
+vcpusnap is a Stet package for hosts that move virtual machines, or keep them to resume later. It saves an x86-64 virtual CPU's registers as a snapshot that later releases can still load.
 
-## Using it
-Add it to your program with `stet add PATH/TO/THIS/FOLDER local/vcpusnap`, and make a secret with `(umask 077; head -c 16 /dev/urandom > host.key)`. Hosts that exchange snapshots need the same one. Then add `may read host.key` to your package.stet, indented below a line that says `limits`, and start from this:
+A snapshot has general, control, vector and timer sections. Each has its own version, and a tag that's computed under a host secret. An altered section is refused, and an old one is upgraded, with a default in each field that it lacked. The last two parts of this page say [what's proved](#whats-proved) and [what's only tested](#whats-only-tested).
+
+## Saving, loading and upgrading
+You describe a CPU as a `Vcpu`. `save` turns that into a snapshot, `load` turns it back, and `upgrade` rewrites an old snapshot at the current versions.
+
+In your project's folder, add the package and make a secret. Hosts that exchange snapshots need the same one.
+
+    stet add PATH/TO/THIS/FOLDER local/vcpusnap
+    (umask 077; head -c 16 /dev/urandom > host.key)
+
+Let your program read that secret, by putting these lines in your package.stet:
+
+    limits
+      may read host.key
+
+Then save this as main.stet, and run it with `stet run main.stet`:
 
 ```stet
 import io
-import local/vcpusnap { Control, General, HostSecret, Msr, MsrList, Timer, Vcpu, Vector }
-import local/vcpusnap { DescriptorTable, Segment, SegmentWithoutBase, X87, X87Register }
-import u128
+import local/vcpusnap { HostSecret }
 
 fn main() {
   host = HostSecret(io.read("host.key"))
-  vcpu = Vcpu {
-    id: 0,
-    general: General {
-      registers: [0; 16],
-      rip: 0xffff_ffff_8100_0000,
-      rflags: 0x246,
-      fs_base: 0x7f00_1234_5740,
-      gs_base: 0xffff_8881_0000_0000,
-      kernel_gs_base: 0x7f00_5555_0000,
-      cs: Segment { selector: 0x10, base: 0, limit: 0xffff_ffff, attributes: 0xa09b },
-      ds: Segment { selector: 0, base: 0, limit: 0, attributes: 0x1_0000 },
-      es: Segment { selector: 0, base: 0, limit: 0, attributes: 0x1_0000 },
-      fs: SegmentWithoutBase { selector: 0, limit: 0, attributes: 0x1_0000 },
-      gs: SegmentWithoutBase { selector: 0, limit: 0, attributes: 0x1_0000 },
-      ss: Segment { selector: 0x18, base: 0, limit: 0xffff_ffff, attributes: 0xc093 },
-      tr: Segment { selector: 0x40, base: 0xffff_fe00_0000_3000, limit: 0x4087, attributes: 0x8b },
-      ldtr: Segment { selector: 0, base: 0, limit: 0, attributes: 0x1_0000 },
-      run_state: :halted,
-    },
-    control: Control {
-      cr0: 0x8005_0033,
-      cr2: 0,
-      cr3: 0x1_0a2c_4000,
-      cr4: 0x37_06f0,
-      cr8: 0,
-      efer: 0xd01,
-      pat: 0x0407_0506_0007_0106,
-      xcr0: 7,
-      pkru: 0,
-      gdtr: DescriptorTable { base: 0xffff_fe00_0000_1000, limit: 0x7f },
-      idtr: DescriptorTable { base: 0xffff_fe00_0000_0000, limit: 0xfff },
-      dr0: 0,
-      dr1: 0,
-      dr2: 0,
-      dr3: 0,
-      dr6: 0xffff_0ff0,
-      dr7: 0x400,
-      msrs: MsrList([Msr { index: 0xc000_0082, value: 0xffff_ffff_81e0_0080 }]),
-    },
-    vector: Vector {
-      xmm: [u128.max_value; 16],
-      mxcsr: 0x1f80,
-      ymm_high: [u128.zero; 16],
-      x87: X87 {
-        st: [X87Register { sign_and_exponent: 0, significand: 0 }; 8],
-        control_word: 0x037f,
-        status_word: 0,
-        last_opcode: 0,
-        abridged_tag: 0,
-        instruction_pointer: 0,
-        data_pointer: 0,
-      },
-    },
-    timer: Timer { tsc: 9_000_000, tsc_khz: 2_400_000, tsc_deadline: 11_400_000, tsc_aux: 0 },
-  }
 
-  snapshot = vcpusnap.save(vcpu, host)  // 4230 bytes, to store or send.
-  resumed = vcpusnap.load(snapshot, host)
-  Console.print("{resumed == vcpu}")  // true
+  // This is CPU 0, at 2.4 GHz. It hasn't run. For one that has, you give every field yourself.
+  vcpu = vcpusnap.power_on(0, 2_400_000)
+  snapshot = vcpusnap.save(vcpu, host)
+  Console.print("saved {snapshot.size} bytes")
+  Console.print("loaded the same vCPU: {vcpusnap.load(snapshot, host) == vcpu}")
 
-  // An older snapshot lacks some fields. Take those from your side file before you resume.
-  saved = vcpusnap.saved_fields(snapshot, host)
-  for field in vcpusnap.Field.all {
-    if not saved.has(field) { Console.print("{field.name} was never saved") }
-  }
+  // This stands in for a snapshot that the previous release wrote.
+  older = vcpusnap.roll_back(snapshot, host)
+  upgraded = vcpusnap.upgrade(older.bytes(), host)
+  Console.print("upgraded {older.bytes().size} bytes to {upgraded.size}")
+
+  // An old snapshot lacks some fields. Find out which before you resume the guest.
+  saved = vcpusnap.saved_fields(upgraded, host)
+  Console.print("rip was saved: {saved.has(:rip)}, and cs: {saved.has(:cs)}")
 }
 ```
 
-That's a guest that has run, so it gives every field. If you leave one out, or a later version adds one, your program doesn't compile. But each vector register is std's `U128`, which takes a half that you leave out as 0, so give both `high` and `low`. An x87 register is its top 16 bits and its low 64. `fs` and `gs` have no base, since those are `fs_base` and `gs_base`. The run state is `:running`, `:halted` or `:waiting_for_startup`.
+It prints:
 
-Stet's errors don't name the fields of a package that `stet add` installed, so that error gives the line and the type, and `stet doc General` lists a type's fields. To have it name the missing field, copy vcpusnap.stet, encoding.stet, specs.stet, envelope.stet, host_secret.stet and sections/ into a folder vcpusnap/ of your project instead. Then add `folder vcpusnap restricted` to your package.stet, which keeps the package's insides private, and write `import vcpusnap`.
+```text
+saved 4230 bytes
+loaded the same vCPU: true
+upgraded 848 bytes to 4230
+rip was saved: true, and cs: false
+```
 
-For a CPU that hasn't run, call `vcpusnap.power_on(0, 2_400_000)`. You can take the other fields from an existing value, as in `Control { ..vcpusnap.power_on(0, 1).control, cr3: 0x1000 }`. That also takes any field that's added later, so don't build a running guest's state from `power_on`.
+**An old snapshot of a 64-bit guest loads with power-on segments, which would crash it.** So ask `saved_fields` about each of `Field.all`, and take those that were never saved from your side file, which is wherever you kept the state that an old snapshot had no place for. A `Field` is `:id` or the name of a section's field, such as `:cs`, `:fs_base` or `:x87`, and covers all of that field's parts. A value that was given counts as saved, even if it equals the power-on value. To rewrite a stored snapshot, use `upgrade`, since loading and saving it would count every field as saved.
 
+**Don't build a running guest's state from `power_on`.** You can take fields from another value, as in `Control { ..vcpusnap.power_on(0, 1).control, cr3: 0x1000 }`, but that also takes any field that's added later. Give every field instead, as [demo/running_guest.stet](demo/running_guest.stet) does. Then your program doesn't compile if you leave one out, or if a later version adds one.
+- Each vector register is std's `U128`, which takes a half that you leave out as 0, so give both `high` and `low`.
+- An x87 register is its top 16 bits and its low 64.
+- `fs` and `gs` have no base, since those are `fs_base` and `gs_base`.
+- The run state is `:running`, `:halted` or `:waiting_for_startup`.
+
+## The calls
 | Call | What it does |
 |-|-|
 | `HostSecret(bytes)` | Seals a key, which has to be exactly 16 bytes. |
@@ -117,16 +91,16 @@ The last five fail with a `Refusal`, which prints as a sentence:
 | `repeated(index)` | An earlier entry has that index. |
 | `has_own_field(index)` | It's 0x10 (`tsc`), 0x277 (`pat`), 0x6e0 (`tsc_deadline`), 0xc0000080 (`efer`), or 0xc0000100 to 0xc0000103 (`fs_base`, `gs_base`, `kernel_gs_base` and `tsc_aux`). |
 
-**An old snapshot of a 64-bit guest loads with power-on segments, which would crash it.** So ask `saved_fields` what to take from your side file. A `Field` is `:id` or the name of a section's field, such as `:cs`, `:fs_base` or `:x87`, and covers all of that field's parts. A value that was given counts as saved, even if it equals the power-on value. To rewrite a stored snapshot, use `upgrade`, since loading and saving it would count every field as saved.
+Saving or loading a vCPU takes about 3 µs on a recent Xeon, most of it in SipHash. With all 256 MSRs, a load takes about 20 µs, since it looks for repeats. A rollback takes about 5 µs. bench/main.stet measures that.
 
-The demo resumes an old snapshot and refuses an altered one:
+The demo resumes an old snapshot and refuses an altered one. Run it in this package's folder:
 
     stet build demo/main.stet -o tmp/demo && tmp/demo
 
-Saving or loading a vCPU takes about 3 µs on a recent Xeon, most of it in SipHash. With all 256 MSRs, a load takes about 20 µs, since it looks for repeats. A rollback takes about 5 µs. bench/main.stet measures that.
+If you leave out a field, the compiler gives the line and the type, and `stet doc General` lists a type's fields. It names the field only if you copy the package in, instead of using `stet add`. To do that, copy vcpusnap.stet, encoding.stet, specs.stet, envelope.stet, host_secret.stet and sections/ into a folder vcpusnap/ of your project. Then add `folder vcpusnap restricted` to your package.stet, which keeps the package's insides private, and write `import vcpusnap`.
 
 ## Rolling back
-The previous release reads versions up to general 2, control 3, vector 3 and timer 2, so it refuses what `save` and `upgrade` write. Before your hosts go back to it, **stop them from saving,** and then roll their snapshots back with this release. The program in rollback/main.stet does that to a whole store. Build it in this package's folder:
+A snapshot can be rolled back for the previous release, if that loses nothing. That release reads versions up to general 2, control 3, vector 3 and timer 2, so it refuses what `save` and `upgrade` write. Before your hosts go back to it, **stop them from saving,** and then roll their snapshots back with this release. The program in rollback/main.stet does that to a whole store. Build it in this package's folder:
 
     stet build rollback/main.stet -o tmp/roll_back
 
@@ -134,7 +108,7 @@ Then go to the folder that holds your host.key and your store, which has to be n
 
     PATH/TO/THIS/FOLDER/tmp/roll_back
 
-It doesn't look inside folders or follow links. It names each one once, with a reason, leaves it as it is and goes on. It does the same for a pipe, a socket, a snapshot that's refused, and any file that it can't read or replace. A file of over 4,230 bytes, such as a guest's memory image, is named as too large without being read in.
+The program doesn't look inside folders or follow links. If an entry is a folder, a link, a pipe, a socket, a snapshot that's refused, or a file that it can't read or replace, it names that entry once, with a reason, leaves it as it is and goes on. A file of over 4,230 bytes, such as a guest's memory image, is named as too large without being read in.
 
 It exits with 1 if it named any entry, even a stray one, and otherwise with 0. But if it can't use host.key, or list or sync the folder, it prints that error and exits with 1. So only downgrade your hosts after a 0. If it's interrupted, run it again.
 
@@ -198,6 +172,8 @@ A tag is a 64-bit SipHash-2-4 of its section and of the header or tag before it,
 - Wiping the key from memory is up to your program: put `must wipe memory` at its top to have memory zeroed when it's freed, including the bytes that you made the secret from.
 
 ## What's proved
+The compiler proves these rules for every input.
+
 **Saving and loading**
 - A saved vCPU loads with identical values, including every bit of its vector and x87 registers, and its MSRs in order.
 - Each field that's loaded is the value in the snapshot, or the default above if its section's version lacked it. Each default is what `power_on` gives that field.
@@ -242,14 +218,16 @@ The compiler enforces four more rules:
 - `MsrList`, `power_on`, `save`, `load`, `upgrade`, `roll_back`, `saved_fields`, `has` and `versions` don't use the heap. That's only checked in this package's own native build, and a JavaScript build does allocate.
 
 ## What's only tested
-- That the key stays inside the package. test/key_stays_inside.sh adds it to a new project, and checks that a caller can't open, print, compare or encode a `HostSecret`, or tag bytes of its own choosing. It also fails if the package offers any function that isn't on a reviewed list. The bytes that you made the secret from are still yours to protect.
-- That no field has a default for a caller to fall back on. test/every_field_is_required.sh leaves out each one in an importing project, and fails if the types have a field that it didn't try, or that `Field` lacks.
-- That the previous release's own code refuses what `save` and `upgrade` write as too new, loads what `roll_back` gives, and saves the same bytes. test/previous_release_refuses_new_snapshots.sh and test/previous_release_loads_rolled_back_snapshots.sh run that release, and are skipped without the git history.
-- That an `MsrList` prints, and goes through a caller's JSON, as its entries.
-- That `power_on` gives `rip`, `rflags`, `cr0` and the other fields of version 1 the values above.
-- That altering a snapshot makes a tag fail, for every single flipped bit, for mixed sections and for other secrets. In general that rests on SipHash.
-- That a near miss takes the same path through the code as any other wrong tag, so that a forger has no branch to time. test/wrong_tags_look_alike.sh counts the branches of a JavaScript build, for each wrong bit of a tag or the key. It's skipped without `nodejs`, and nothing checks the machine code.
-- That Stet's SipHash is the standard one, by its published vectors and by snapshots of each version that another implementation wrote.
-- That `WrongSecretSize` holds nothing, and how each failure is worded.
-- The rest of what the rollback program does. rollback/main.tests runs it on a simulated disk, with drawn stores, a host that saves at each moment of the run, kills, power cuts and failing calls. Files that it may not read or write, and users other than root, are only tried there.
-- That the example and the rollback program run as shown. test/readme_example_runs.sh runs the first, and test/rollback_on_a_real_store.sh gives the rollback program a real store, with a folder, a link, a pipe and a 32 GB file.
+Tests check these rules on some inputs, and `stet test --scripts` runs them.
+
+- The key stays inside the package. A caller in a new project can't open, print, compare or encode a `HostSecret`, or tag bytes of its own choosing, and the package offers no function that isn't on a reviewed list. The bytes that you made the secret from are still yours to protect.
+- No field has a default for a caller to fall back on, and `Field` lists every field of the four sections.
+- The previous release's own code refuses what `save` and `upgrade` write as too new, loads what `roll_back` gives, and saves the same bytes. Those tests are skipped without the git history.
+- An `MsrList` prints, and goes through a caller's JSON, as its entries.
+- `power_on` gives `rip`, `rflags`, `cr0` and the other fields of version 1 the values above.
+- Altering a snapshot makes a tag fail, for every single flipped bit, for mixed sections and for other secrets. In general that rests on SipHash.
+- A near miss takes the same path through the code as any other wrong tag, so a forger has no branch to time. That test counts the branches of a JavaScript build, for each wrong bit of a tag or the key. It's skipped without `nodejs`, and nothing checks the machine code.
+- Stet's SipHash is the standard one, by its published vectors and by snapshots of each version that another implementation wrote.
+- `WrongSecretSize` holds nothing, and each failure is worded as intended.
+- The rollback program does the rest of what this page says. It's run on a simulated disk, with drawn stores, a host that saves at each moment of the run, kills, power cuts and failing calls. It's also run on a real store, with a folder, a link, a pipe and a 32 GB file. Files that it may not read or write, and users other than root, are only tried on the simulated disk.
+- The example above, and the steps to build and run the rollback program, work as shown.

@@ -4,11 +4,16 @@
 set -eu
 . test/lib/scratch.sh
 
+# Prints README.md's block that's fenced as $1.
+block() {
+  awk -v fence='```'"$1" '/^```/ { inside = $0 == fence; next } inside' "$package/README.md"
+}
+
 cd "$project"
 printf 'limits\n  may read host.key\n' >> package.stet
 add_package
 (umask 077; head -c 16 /dev/urandom > host.key)
-awk '/^```/ { inside = $0 == "```stet"; next } inside' "$package/README.md" > main.stet
+block stet > main.stet
 
 stet run main.stet > printed.txt
-echo true | diff -u - printed.txt
+block text | diff -u - printed.txt
