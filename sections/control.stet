@@ -241,7 +241,6 @@ fn store_msrs(edit body: [u8], list: MsrList) {
   entries = list.entries()
   body.store_le16(msr_count_at, u16(entries.size))
   for i in 0..msrs.capacity {
-    invariant body[..msr_count_at] == (old body)[..msr_count_at]
     invariant body.load_le16(msr_count_at) == entries.size
     invariant every done in 0..i { slot(body, done) == (entries.get(done) else msrs.unused) }
 
