@@ -6,7 +6,7 @@ A snapshot has general, control, vector and timer sections. Each has its own ver
 ## Saving, loading and upgrading
 You describe a CPU as a `Vcpu`. `save` turns that into a snapshot, `load` turns it back, and `upgrade` rewrites an old snapshot at the current versions.
 
-In your project's folder, add the package and make a secret. Hosts that exchange snapshots need the same one.
+In your project's folder, add the package and make a secret. A new project only needs a package.stet that says `stet 55`. Hosts that exchange snapshots need the same secret.
 
     stet add PATH/TO/THIS/FOLDER local/vcpusnap
     (umask 077; head -c 16 /dev/urandom > host.key)
